@@ -1,0 +1,71 @@
+// Every grain of silt in the creek. Other files can only move grains through the methods here, so
+// however the water behaves, it can't make a grain or lose one.
+import ./grid { Cell, cell_count, column_of, columns }
+
+pub type Grains = Int where it >= 0
+
+pub type Silt {
+  // The grains that lie in each cell, which is also the height of its ground.
+  pub readonly bed: List<Grains>,
+  // The grains that the water is carrying over each cell.
+  pub readonly afloat: List<Grains>,
+  pub readonly at_start: Int,
+  pub readonly thrown: Int = 0,
+  pub readonly washed_in: Int = 0,
+  pub readonly washed_out: Int = 0,
+}
+  claim @bed.size == cell_count and @afloat.size == cell_count
+  // All that enters remains, or has left downstream.
+  claim @at_start + @thrown + @washed_in == @bed.sum() + @afloat.sum() + @washed_out
+
+pub fn Silt.new(take bed: List<Grains>) -> Silt {
+  require bed.size == cell_count
+
+  Silt { at_start: bed.sum(), bed, afloat: List.filled(cell_count, 0) }
+}
+
+// Adds thrown mud to the ground.
+pub fn Silt.heap(edit self, cell: Cell, grains: Grains) {
+  @bed[cell] += grains
+  @thrown += grains
+}
+
+pub fn Silt.wash_in(edit self, cell: Cell, grains: Grains) {
+  proved require column_of(cell) == 0
+
+  @afloat[cell] += grains
+  @washed_in += grains
+}
+
+// This and the methods below move the grains that are wanted, or as many of them as there are.
+pub fn Silt.wash_out(edit self, cell: Cell, wanted: Grains) {
+  proved require column_of(cell) == columns - 1
+
+  grains = min(wanted, @afloat[cell])
+  @afloat[cell] -= grains
+  @washed_out += grains
+}
+
+pub fn Silt.lift(edit self, cell: Cell, wanted: Grains) {
+  grains = min(wanted, @bed[cell])
+  @bed[cell] -= grains
+  @afloat[cell] += grains
+}
+
+pub fn Silt.settle(edit self, cell: Cell, wanted: Grains) {
+  grains = min(wanted, @afloat[cell])
+  @afloat[cell] -= grains
+  @bed[cell] += grains
+}
+
+pub fn Silt.carry(edit self, from: Cell, to: Cell, wanted: Grains) {
+  grains = min(wanted, @afloat[from])
+  @afloat[from] -= grains
+  @afloat[to] += grains
+}
+
+pub fn Silt.slide(edit self, from: Cell, to: Cell, wanted: Grains) {
+  grains = min(wanted, @bed[from])
+  @bed[from] -= grains
+  @bed[to] += grains
+}
