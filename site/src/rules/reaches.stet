@@ -6,9 +6,9 @@ import ./silt { Grains }
 // `lodge_area` is the dry ground that the lodge needs, in cells. `discharge` is how much water
 // passes in a tick, as depth times width times speed.
 pub table Reach | title: Str     | blurb: Str           | lodge_area: Int | discharge: F64 {
-  pool          | "Cattail Pool" | "Wide and gentle"    | 200             | 520.0
-  bend          | "Heron Bend"   | "Winding and brisk"  | 260             | 480.0
-  narrows       | "Mink Narrows" | "Pinched and fierce" | 280             | 510.0
+  pool          | "Cattail Pool" | "Wide and gentle"    | 240             | 520.0
+  bend          | "Heron Bend"   | "Winding and brisk"  | 280             | 480.0
+  narrows       | "Mink Narrows" | "Pinched and fierce" | 300             | 510.0
 }
 
 // How far the channel's middle is from the grid's, and half of its width, at this column.

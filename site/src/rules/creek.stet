@@ -1,0 +1,174 @@
+// What the water does to the ground: it lifts silt, carries it, drops it and undercuts the banks.
+import ./current { Current }
+import ./grid {
+  Cell, cell_at, cell_count, column_of, columns, nearest_cell, row_of, rows, waterline,
+}
+import ./reaches { Reach }
+import ./silt { Grains, Silt }
+import ./weather { Water }
+
+pub const mudball_grains = 1250
+
+// Water faster than `fast` lifts sand, and water slower than `slow` drops it. Mud takes more.
+pub const fast = 0.53
+pub const slow = 0.27
+const fast_for_mud = 0.58
+
+// The share of a cell's floating silt that strays to each side in a tick. It's how a wake is fed.
+const straying = 0.075
+
+// The steepest that ground can stand, in grains from one cell to the next.
+const sand_slope = 17
+const mud_slope = 40
+const undercut_slope = 22
+
+// Grass grows on the first banks, from this height up.
+pub const grass_line = waterline + 14
+
+// Turns fractions into whole grains. It rounds up just often enough to be right on average, so a
+// weak current still moves a grain now and then.
+type Rounder { nudge: F64 = 0.0 }
+
+fn Rounder.whole(edit self, amount: F64) -> Grains {
+  @nudge += 0.6180339887
+  if @nudge >= 1.0 { @nudge -= 1.0 }
+  (amount + @nudge).to_int_clamped(0, 1_000_000)
+}
+
+pub type Creek {
+  pub readonly reach: Reach,
+  pub readonly silt: Silt,
+  pub readonly current: Current = Current(),
+  pub readonly water: Water = Water {},
+  pub readonly first_bed: List<Grains>,
+  // Each cell is sticky mud up to this height, and loose sand above it.
+  pub readonly mud: List<Grains>,
+  rounder: Rounder = Rounder {},
+}
+
+pub fn Creek.new(reach: Reach) -> Creek {
+  claim result.silt.thrown == 0
+
+  first_bed = reach.first_bed()
+  mud: List<Grains> = first_bed.map(height => if height > waterline - 35 { height } else { 0 })
+  var current = Current()
+  for _ in 0..120 { current.follow(first_bed, waterline, reach.discharge) }
+  Creek { reach, silt: Silt(first_bed), current, first_bed, mud }
+}
+
+pub fn Creek.is_grassy(self, cell: Cell) -> Bool { min(@mud[cell], @first_bed[cell]) >= grass_line }
+
+// A mudball flattens into a dome that's five cells across.
+pub fn Creek.splat(edit self, target: Cell) {
+  claim @silt.thrown == old @silt.thrown + mudball_grains
+  claim @silt.bed.sum() == old @silt.bed.sum() + mudball_grains
+
+  for part in 0..25 {
+    (right, down) = (part % 5 - 2, part / 5 - 2)
+    cell = nearest_cell(column_of(target) + right, row_of(target) + down)
+    @silt.heap(cell, 10 * (9 - right * right - down * down))
+    @mud[cell] = @silt.bed[cell]
+  }
+}
+
+pub fn Creek.tick(edit self, water: Water) {
+  claim @silt.thrown == old @silt.thrown and @silt.at_start == old @silt.at_start
+
+  @water = water
+  @current.trail_wakes(cell => obstacle(@silt.bed[cell], @mud[cell], @first_bed[cell], water.level))
+  @current.follow(@silt.bed, water.level, @reach.discharge * water.strength)
+  @feed()
+
+  // Going upstream keeps a grain from being carried along twice. The backs of the banks are left
+  // out, since roots hold them.
+  for column in reverse 0..columns {
+    for row in 1..rows - 1 {
+      cell = cell_at(column, row)
+      @lift_or_drop(cell)
+      if @silt.afloat[cell] > 0 { @drift(cell) }
+      if column > 0 { @slump(cell, cell - 1) }
+      if row > 1 { @slump(cell, cell - columns) }
+    }
+  }
+}
+
+// How strong a wake a cell starts. Thrown mud is blunt, and stops the water more than sand does.
+fn obstacle(ground: Grains, mud: Grains, first_ground: Grains, level: Int) -> F64 {
+  if ground <= first_ground { return 0.0 }
+  lump = fraction(mud - first_ground) * fraction(ground + 65 - level)
+  bar = 0.42 * fraction(ground - first_ground - 20)
+  max(lump, bar)
+}
+
+// A height as a share of the creek's usual depth.
+fn fraction(height: Int) -> F64 { F64(height.clamp(0, 50)) / 50.0 }
+
+// Muddy water comes in from upstream, most of it where the creek is deep and quick.
+fn Creek.feed(edit self) {
+  for row in 1..rows - 1 {
+    cell = cell_at(0, row)
+    inflow = @current.along[cell] * fraction(@water.level - @silt.bed[cell] - 10)
+    @silt.wash_in(cell, @rounder.whole(6.0 * @water.muddiness * inflow))
+  }
+}
+
+fn Creek.is_sandy(self, cell: Cell) -> Bool { @silt.bed[cell] > @mud[cell] }
+
+fn Creek.lift_or_drop(edit self, cell: Cell) {
+  // Only fast water lifts silt, and only slow water drops it.
+  claim if @silt.bed[cell] < old @silt.bed[cell] { @current.speed(cell) > fast }
+  claim if @silt.bed[cell] > old @silt.bed[cell] { @current.speed(cell) < slow }
+
+  speed = @current.speed(cell)
+  load = F64(@silt.afloat[cell])
+  if speed > fast {
+    (needed, softness) = if @is_sandy(cell) { (fast, 5.0) } else { (fast_for_mud, 2.5) }
+
+    // Water that's already thick with silt takes up less.
+    @silt.lift(cell, @rounder.whole(softness * min(speed - needed, 0.6) - 0.03 * load))
+    @wear_mud(cell)
+  } else if speed < slow {
+    // Silt builds up to just under the surface. Where the water has gone, all of it is stranded.
+    room = @water.level - 1 - @silt.bed[cell]
+    sinking = @rounder.whole(0.12 * load * (1.0 - speed / slow))
+    @silt.settle(cell, if room < 0 { @silt.afloat[cell] } else { min(sinking, room) })
+  }
+}
+
+fn Creek.drift(edit self, cell: Cell) {
+  along = max(@current.along[cell], 0.0)
+  across = @current.across[cell]
+  load = F64(@silt.afloat[cell]) / max(1.0, along + across.abs() + 2.0 * straying)
+  @carry(cell, cell - columns, load * (straying + max(-across, 0.0)))
+  @carry(cell, cell + columns, load * (straying + max(across, 0.0)))
+  if column_of(cell) == columns - 1 {
+    @silt.wash_out(cell, @rounder.whole(load * along))
+  } else {
+    @carry(cell, cell + 1, load * along)
+  }
+}
+
+fn Creek.carry(edit self, from: Cell, to: Cell, amount: F64) {
+  if @silt.bed[to] < @water.level { @silt.carry(from, to, @rounder.whole(amount)) }
+}
+
+// Ground that's too steep slides down. Fast water at the foot of a mud bank undercuts it.
+fn Creek.slump(edit self, a: Cell, b: Cell) {
+  slope = (@silt.bed[a] - @silt.bed[b]).abs()
+  if slope <= sand_slope { return }
+  (high, low) = if @silt.bed[a] > @silt.bed[b] { (a, b) } else { (b, a) }
+  limit = if @is_sandy(high) {
+    sand_slope
+  } else if @current.speed(low) > fast {
+    undercut_slope
+  } else {
+    mud_slope
+  }
+
+  if slope > limit {
+    @silt.slide(high, low, (slope - limit).ceil_div(8))
+    @wear_mud(high)
+  }
+}
+
+fn Creek.wear_mud(edit self, cell: Cell) { @mud[cell] = min(@mud[cell], @silt.bed[cell]) }

@@ -1,0 +1,51 @@
+import ./weather { Weather, weather_on }
+
+fn Creek.pass_day(edit self, weather: Weather) {
+  for tick in 1..=weather.ticks { @tick(weather.water_at(tick)) }
+}
+
+fn Creek.rise_at(self, column: Int, row: Int) -> Int {
+  @silt.bed[cell_at(column, row)] - @first_bed[cell_at(column, row)]
+}
+
+test "a mudball lands as a dome, and loses nothing over the edge" {
+  var creek = Creek(:pool)
+  creek.splat(cell_at(30, 22))
+  expect [30, 31, 32, 33].map(column => creek.rise_at(column, 22)) == [90, 80, 50, 0]
+  creek.splat(cell_at(79, 22))
+  expect creek.silt.bed.sum() == creek.first_bed.sum() + 2500
+}
+
+test "by the first rain, a lump has a sandbar behind it and a hollow beside it" {
+  var creek = Creek(:pool), untouched = Creek(:pool)
+  for row in [20, 23] { creek.splat(cell_at(25, row)) }
+  for day in 1..=4 {
+    creek.pass_day(weather_on(day))
+    untouched.pass_day(weather_on(day))
+  }
+
+  // No mud landed past column 27.
+  behind = cell_at(30, 22)
+  expect creek.silt.bed[behind] >= waterline and creek.is_sandy(behind)
+  expect untouched.rise_at(30, 22) <= 0
+  expect creek.rise_at(25, 16) < untouched.rise_at(25, 16) - 10
+  expect creek.silt.washed_in > 0 and creek.silt.washed_out > 0
+}
+
+test "the creek breaks through a dam" {
+  var creek = Creek(:narrows)
+  for row in 12..32 { creek.splat(cell_at(38, row)) }
+  for row in 0..rows { expect creek.silt.bed[cell_at(38, row)] >= waterline }
+  creek.pass_day(:rain)
+  expect List
+    .filled_by(rows, row => creek.silt.bed[cell_at(38, row)])
+    .any(ground => ground < waterline)
+  expect creek.current.along.all(speed => speed.is_finite())
+}
+
+test "the flood never reaches the back of a bank" {
+  bed = Reach.all[each(0..3)].first_bed()
+  crest = Weather.flood.water_at(Weather.flood.ticks / 2).level
+  expect bed[..columns].all(ground => ground >= crest)
+  expect bed[cell_count - columns..].all(ground => ground >= crest)
+}

@@ -1,0 +1,109 @@
+// A season is twenty days, each begun by a mudball, and then the flood.
+import ./creek { Creek, mudball_grains }
+import ./grid { Cell, waterline }
+import ./islands { largest_island }
+import ./lodge { Outcome, outcome_for }
+import ./reaches { Reach }
+import ./silt { Grains }
+import ./weather { Weather, weather_on }
+
+pub const mudballs = 20
+pub const flood_day = mudballs + 1
+
+// Every day's length is a multiple of this, so each ends with a snapshot.
+const ticks_between_snapshots = 30
+
+pub type Phase = aiming | flowing | over
+
+pub data Snapshot {
+  // This is 0 before the first throw.
+  day: Int,
+  level: Int,
+  bed: List<Grains>,
+  mud: List<Grains>,
+  island: List<Cell>,
+}
+
+pub type Season {
+  pub readonly creek: Creek,
+  pub readonly phase: Phase = :aiming,
+  pub readonly day: Int = 1,
+  pub readonly tick: Int = 0,
+  pub readonly throws: List<Cell> = [],
+  // The largest island, as it would be with the water at its morning level.
+  pub readonly island: List<Cell>,
+  pub readonly snapshots: List<Frozen<Snapshot>>,
+}
+  // There's one throw a day, and all twenty are made before the flood.
+  claim 1 <= @day <= flood_day and @throws.size <= mudballs
+  claim @throws.size == if @phase is :aiming { @day - 1 } else { min(@day, mudballs) }
+  claim if @phase is :aiming { @day <= mudballs }
+  claim if @phase is :over { @day == flood_day }
+  // No mud has been added but what was thrown.
+  claim @creek.silt.thrown == @throws.size * mudball_grains
+  // Whenever the water is at rest, the island is that of the ground as it stands.
+  claim @phase is :flowing or @island == largest_island(@creek.silt.bed)
+
+pub fn Season.new(reach: Reach) -> Season {
+  creek = Creek(reach)
+  island = largest_island(creek.silt.bed)
+  Season { snapshots: [snapshot_of(creek, 0, island)], creek, island }
+}
+
+// Only the flood's rise is recorded, since the daily one would make a time-lapse flicker.
+fn snapshot_of(creek: Creek, day: Int, island: [Cell]) -> Frozen<Snapshot> {
+  level = if day == flood_day { creek.water.level } else { waterline }
+  Frozen.of(Snapshot { day, level, bed: creek.silt.bed, mud: creek.mud, island })
+}
+
+pub fn Season.weather(self) -> Weather { weather_on(@day) }
+pub fn Season.mudballs_left(self) -> Int { mudballs - @throws.size }
+
+// Mud on the grass would be wasted, so that throw is refused.
+pub fn Season.can_throw(self, target: Cell) -> Bool {
+  @phase is :aiming and not @creek.is_grassy(target)
+}
+
+pub fn Season.throw(edit self, target: Cell) {
+  claim if old @can_throw(target) {
+    @throws == old @throws + [target]
+  } else {
+    identical(self, old self)
+  }
+
+  if not @can_throw(target) { return }
+  @creek.splat(target)
+  @throws.push(target)
+  @phase = :flowing
+}
+
+// Runs the water for one tick.
+pub fn Season.flow(edit self) {
+  if @phase is not :flowing { return }
+  weather = @weather()
+  @tick += 1
+  @creek.tick(weather.water_at(@tick))
+  if @tick % ticks_between_snapshots != 0 { return }
+
+  @island = largest_island(@creek.silt.bed)
+  @snapshots.push(snapshot_of(@creek, @day, @island))
+  if @tick < weather.ticks { return }
+
+  @tick = 0
+  if @day == flood_day {
+    @phase = :over
+  } else {
+    @day += 1
+    if @day <= mudballs { @phase = :aiming }
+  }
+}
+
+pub fn Season.outcome(self) -> Outcome? {
+  claim if @phase is :over {
+    result == outcome_for(largest_island(@creek.silt.bed), @creek.reach.lodge_area)
+  } else {
+    result is none
+  }
+
+  if @phase is :over { outcome_for(@island, @creek.reach.lodge_area) } else { none }
+}

@@ -1,0 +1,55 @@
+import ./grid { cell_at }
+
+fn Season.play(edit self, target: Cell) {
+  @throw(target)
+  while @phase is :flowing { @flow() }
+}
+
+fn played(reach: Reach, plan: fn(Int) -> Cell) -> Season {
+  var season = Season(reach)
+  for turn in 0..mudballs { season.play(plan(turn)) }
+  season
+}
+
+// Four arrowheads of five mudballs point upstream, with room between them for sand.
+fn arrowheads(turn: Int) -> Cell {
+  (right, down) = [(0, 0), (1, -3), (1, 3), (4, -5), (4, 5)][turn % 5]
+  cell_at(14 + right + 11 * (turn / 5), 22 + down)
+}
+
+test "a throw starts a day, and no other is taken until the next morning" {
+  var season = Season(:pool)
+  season.throw(cell_at(20, 22))
+  season.flow()
+  season.play(cell_at(40, 22))
+  expect season.throws == [cell_at(20, 22)]
+  expect (season.day, season.phase, season.mudballs_left()) == (2, :aiming, 19)
+}
+
+test "a throw at the grass costs nothing, and the water waits" {
+  var season = Season(:pool)
+  season.throw(cell_at(20, 1))
+  season.flow()
+  expect (season.phase, season.mudballs_left(), season.creek.silt.washed_in) == (:aiming, 20, 0)
+}
+
+test "every reach can be won" {
+  set_time_limit(120s)
+  var season = played(Reach.all[each(0..3)], arrowheads)
+  expect season.outcome() is some(:built(_))
+
+  season.throw(cell_at(70, 22))
+  expect season.phase is :over and season.creek.silt.thrown == 25_000
+
+  // There's a snapshot to start with, four for a fair day, five for rain and 14 for the flood.
+  expect season.snapshots.size == 1 + 16 * 4 + 4 * 5 + 14
+  expect season.snapshots[0].bed == season.creek.first_bed
+  expect season.snapshots[98].bed == season.creek.silt.bed
+}
+
+test "one tall heap isn't enough, and the flood wears it down" {
+  set_time_limit(120s)
+  season = played(:pool, _ => cell_at(30, 22))
+  expect season.outcome() == :short(240 - season.island.size)
+  expect season.snapshots[84].day == 20 and season.snapshots[84].island.size > season.island.size
+}
