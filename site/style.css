@@ -10,5 +10,3 @@
 body { background: light-dark(#f5efdf, #171d1b) }
 main { max-width: 100rem; margin-inline: auto; padding: 1rem 1.5rem }
 
-.creek { aspect-ratio: 80 / 44 }
-.creek canvas { width: 100%; height: 100% }

@@ -1,0 +1,64 @@
+// Turns the pointer and the keys into throws.
+import ./game
+import ./picture/point { Point }
+import ./rules/grid { Cell, cell_at, column_of, columns, nearest_cell, row_of, rows }
+
+pub const first_target = cell_at(20, rows / 2)
+
+pub var target: Cell? = none
+
+// The pointer that's down on the creek. It throws when it's let go, so a finger can slide to aim.
+var held_pointer: Int? = none
+
+fn cell_under(event: PointerEvent) -> Cell? {
+  (x, y) = (event.x / event.width, event.y / event.height)
+  if not (0.0 <= x < 1.0 and 0.0 <= y < 1.0) { return none }
+  (along, across) = if event.height > event.width { (y, x) } else { (x, y) }
+  Point { x: along * F64(columns), y: across * F64(rows) }.cell()
+}
+
+pub fn press(event: PointerEvent) {
+  if event.button != 0 or event.ctrl { return }
+  @held_pointer = event.id
+  @target = cell_under(event)
+}
+
+pub fn move(event: PointerEvent) { @target = cell_under(event) }
+
+pub fn release(event: PointerEvent) {
+  if @held_pointer != event.id { return }
+  @held_pointer = none
+  if cell_under(event) is some(cell) { game.fling(cell) }
+}
+
+pub fn cancel() {
+  @held_pointer = none
+  @target = none
+}
+
+pub fn press_key(event: KeyEvent, is_upright: Bool) {
+  if event.alt or event.ctrl or event.meta { return }
+  stride = if event.shift { 5 } else { 1 }
+  match event.key {
+    "ArrowLeft" => nudge(-stride, 0, is_upright)
+    "ArrowRight" => nudge(stride, 0, is_upright)
+    "ArrowUp" => nudge(0, -stride, is_upright)
+    "ArrowDown" => nudge(0, stride, is_upright)
+    // A key that's held down would spend every mudball.
+    "Enter" | " " => if not event.repeat { throw_at_target() }
+    else => return
+  }
+
+  event.prevent_default()
+}
+
+fn nudge(right: Int, down: Int, is_upright: Bool) {
+  from = @target else first_target
+  (along, across) = if is_upright { (down, right) } else { (right, down) }
+  @target = nearest_cell(column_of(from) + along, row_of(from) + across)
+}
+
+// With no target showing, the first press only brings one up.
+fn throw_at_target() {
+  if @target is some(cell) { game.fling(cell) } else { @target = first_target }
+}

@@ -1,0 +1,65 @@
+import test_tabs { css, wait }
+import ./helpers { aim, open_game, paint_at, paint_of, text_of, throw }
+
+with test_tabs
+
+test "a mudball lands where it's aimed" {
+  tab = open_game()
+  expect paint_at(tab, 30, 18) == :water and paint_at(tab, 30, 40) == :grass
+  throw(tab, 30, 18)
+  wait(1500ms)
+  expect paint_at(tab, 30, 18) == :mud and paint_at(tab, 30, 25) == :water
+  expect text_of(tab, "#left") == "19 mudballs left"
+}
+
+test "clicks are ignored while a mudball flies and while the day runs" {
+  tab = open_game()
+  throw(tab, 30, 18)
+  throw(tab, 50, 25)
+  wait(1500ms)
+  throw(tab, 50, 25)
+  wait(3s)
+  expect text_of(tab, "#left") == "19 mudballs left" and paint_at(tab, 50, 25) == :water
+  throw(tab, 50, 25)
+  expect text_of(tab, "#left") == "18 mudballs left"
+}
+
+test "nothing is spent on the grass, a right click, a drag off the creek or an interrupted touch" {
+  tab = open_game()
+  throw(tab, 30, 1)
+  aim(tab, 30, 22)
+  tab.right_click(css("#surface"))
+  tab.pointer_down()
+  aim(tab, 30, -2)
+  tab.pointer_up()
+  tab.finger_down(css("#surface"), 300.0, 250.0)
+  tab.cancel_touch()
+  wait(1s)
+  expect text_of(tab, "#left") == "20 mudballs left"
+}
+
+test "the keys aim and throw, and a held key throws once" {
+  tab = open_game()
+  tab.press_in(css("#surface"), "enter")
+  expect text_of(tab, "#left") == "20 mudballs left"
+  for key in ["shift+right", "shift+right", "left", "shift+up", "down"] { tab.press(key) }
+  tab.key_down("enter")
+  wait(1500ms)
+  expect paint_at(tab, 29, 18) == :mud
+  wait(3s)
+  tab.key_repeat("enter")
+  expect text_of(tab, "#left") == "19 mudballs left"
+}
+
+test "on a phone the creek runs downward, and a finger slides to aim" {
+  tab = open_game()
+  tab.resize(390, 800)
+  box = tab.bounding_box(css("#surface"))
+  expect box.height > box.width and not tab.overflows_horizontally(css("html"))
+  (x, y) = (box.width * 18.5 / 44.0, box.height * 20.5 / 80.0)
+  tab.finger_down(css("#surface"), x + 40.0, y + 60.0)
+  tab.finger_move(css("#surface"), x, y)
+  tab.finger_up()
+  wait(1500ms)
+  expect paint_of(tab.color_at(css("#ground"), x, y)) == :mud
+}

@@ -1,0 +1,66 @@
+// The season that's being played, and the clock that moves it along.
+import ./rules/grid { Cell }
+import ./rules/reaches { Reach }
+import ./rules/season { Season }
+
+const ticks_a_second = 50.0
+const flight_seconds = 0.6
+const hurried_pace = 4.0
+
+// A mudball in the air. Its progress runs from 0 to 1.
+pub data Flight { target: Cell, progress: F64 = 0.0 }
+
+pub var season = Season(:pool)
+pub var flight: Flight? = none
+pub var is_hurried = false
+
+// The fraction of a tick that the last frame left over.
+var ticks_due = 0.0
+
+pub live is_ready = @season.phase is :aiming and @flight is none
+pub live mudballs_left = @season.mudballs_left() - if @flight is none { 0 } else { 1 }
+
+pub fn start(reach: Reach) {
+  @season = Season(reach)
+  @flight = none
+}
+
+pub fn toggle_hurry() { @is_hurried = not @is_hurried }
+
+pub fn fling(target: Cell) {
+  if @flight is none and @season.can_throw(target) { @flight = Flight { target } }
+}
+
+// Returns the seconds since the frame before. A hidden tab gets no frames, so the gap is limited.
+pub fn next_frame(edit last_frame: F64) -> F64 {
+  now = await Window.next_frame()
+  min(now - replace(edit last_frame, now), 250.0) / 1000.0
+}
+
+task keep_time {
+  run while @flight is not none or @season.phase is :flowing
+
+  var last_frame = await Window.next_frame()
+  loop {
+    seconds = await next_frame(edit last_frame)
+    if @flight is some(flight) { fly(flight, seconds) } else { flow(seconds) }
+  }
+}
+
+fn fly(ball: Flight, seconds: F64) {
+  progress = ball.progress + seconds / flight_seconds
+  if progress < 1.0 {
+    @flight = Flight { ..ball, progress }
+  } else {
+    @season.throw(ball.target)
+    @flight = none
+  }
+}
+
+fn flow(seconds: F64) {
+  @ticks_due += seconds * ticks_a_second * if @is_hurried { hurried_pace } else { 1.0 }
+  while @ticks_due >= 1.0 {
+    @ticks_due -= 1.0
+    @season.flow()
+  }
+}

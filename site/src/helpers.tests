@@ -1,0 +1,47 @@
+import test_tabs { BrowserTab, TestColor, css, open_tab, wait }
+
+// Frames are costly to paint without a GPU, so these tests take few.
+pub fn open_game() -> BrowserTab {
+  tab = open_tab("/")
+  tab.set_frame_rate(4)
+  wait(500ms)
+  tab
+}
+
+// Where the middle of a cell is on a creek that runs from left to right.
+pub fn pixel_of(tab: BrowserTab, column: Int, row: Int) -> (F64, F64) {
+  box = tab.bounding_box(css("#surface"))
+  ((F64(column) + 0.5) * box.width / 80.0, (F64(row) + 0.5) * box.height / 44.0)
+}
+
+pub fn aim(tab: BrowserTab, column: Int, row: Int) {
+  (x, y) = pixel_of(tab, column, row)
+  tab.point_at(css("#surface"), x, y)
+}
+
+pub fn throw(tab: BrowserTab, column: Int, row: Int) {
+  aim(tab, column, row)
+  tab.pointer_down()
+  tab.pointer_up()
+}
+
+pub fn color_of(tab: BrowserTab, column: Int, row: Int, canvas: Str = "#ground") -> TestColor {
+  (x, y) = pixel_of(tab, column, row)
+  tab.color_at(css(canvas), x, y)
+}
+
+pub type Paint = water | grass | sand | mud
+
+pub fn paint_at(tab: BrowserTab, column: Int, row: Int) -> Paint {
+  paint_of(color_of(tab, column, row))
+}
+
+pub fn paint_of(color: TestColor) -> Paint {
+  if color.r > color.g {
+    return if color.r > 190 { :sand } else { :mud }
+  }
+
+  if color.b + 20 > color.r { :water } else { :grass }
+}
+
+pub fn text_of(tab: BrowserTab, selector: Str) -> Text { tab.texts(css(selector)).join(" | ") }

@@ -1,0 +1,92 @@
+// The creek on the page. It's two canvases, so that the ground is only painted when it changes and
+// what moves over it is painted on every frame.
+import browser
+import ./aiming
+import ./game
+import ./picture/ground { Ground, paint_land, paint_water }
+import ./picture/mudball
+import ./picture/pen { Pen }
+import ./picture/point { Point, middle_of }
+import ./picture/screen
+import ./rules/grid { columns, rows }
+
+var is_ground_stale = true
+var is_upright = false
+
+task notice_changes {
+  restart on game.season.creek.reach, game.season.throws.size, game.season.day, game.season.tick
+
+  @is_ground_stale = true
+}
+
+fn keep_ground_painted(canvas: HTMLCanvasElement) {
+  pen = canvas.get_context("2d") else return
+  loop {
+    _ = await Window.next_frame()
+    if screen.fit(pen) or @is_ground_stale { paint_ground(pen) }
+    @is_ground_stale = false
+    @is_upright = canvas.height > canvas.width
+  }
+}
+
+fn paint_ground(pen: Pen) {
+  creek = game.season.creek
+  ground = Ground {
+    bed: creek.silt.bed,
+    mud: creek.mud,
+    first_bed: creek.first_bed,
+    level: creek.water.level,
+  }
+
+  paint_water(pen, ground)
+  paint_land(pen, ground)
+}
+
+fn animate(canvas: HTMLCanvasElement) {
+  pen = canvas.get_context("2d") else return
+  var last_frame = await Window.next_frame()
+  var since_splash = mudball.splash_seconds
+  loop {
+    seconds = await game.next_frame(edit last_frame)
+    since_splash = if game.flight is none { since_splash + seconds } else { 0.0 }
+    _ = screen.fit(pen)
+    pen.clear_rect(0, 0, columns, rows)
+    paint_throw(pen, Point { x: 20.0, y: 42.0 }, since_splash)
+  }
+}
+
+fn paint_throw(pen: Pen, paws: Point, since_splash: F64) {
+  if game.flight is some(flight) {
+    mudball.paint_flight(pen, paws, middle_of(flight.target), flight.progress)
+  } else if since_splash < mudball.splash_seconds and game.season.throws.last() is some(cell) {
+    mudball.paint_splash(pen, middle_of(cell), since_splash)
+  }
+
+  if game.is_ready and aiming.target is some(target) {
+    if game.season.can_throw(target) {
+      mudball.paint_sight(pen, paws, middle_of(target))
+    } else {
+      mudball.paint_refusal(pen, middle_of(target))
+    }
+  }
+}
+
+pub view Scene() {
+  <div class="creek">
+    <canvas id="ground" aria-hidden="true" on.mount={await keep_ground_painted(element)}></canvas>
+    <canvas
+      id="surface"
+      class.ready={game.is_ready}
+      tabindex="0"
+      role="application"
+      aria-label="The creek. Aim with the arrow keys, and throw with Enter."
+      on.mount={await animate(element)}
+      on.pointerdown={aiming.press(event)}
+      on.pointermove={aiming.move(event)}
+      on.pointerup={aiming.release(event)}
+      on.pointercancel={aiming.cancel()}
+      on.pointerleave={aiming.cancel()}
+      on.keydown={aiming.press_key(event, @is_upright)}
+    ></canvas>
+  </div>
+}
