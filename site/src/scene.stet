@@ -7,8 +7,11 @@ import ./picture/ground { Ground, paint_land, paint_water }
 import ./picture/mudball
 import ./picture/pen { Pen }
 import ./picture/point { Point, middle_of }
+import ./picture/plants { paint_plants }
 import ./picture/screen
-import ./rules/grid { columns, rows }
+import ./picture/water { Streaks, paint_rain, paint_silt }
+import ./rules/grid { columns, rows, waterline }
+import ./rules/weather { Weather }
 
 var is_ground_stale = true
 var is_upright = false
@@ -39,20 +42,33 @@ fn paint_ground(pen: Pen) {
   }
 
   paint_water(pen, ground)
+  paint_silt(pen, creek)
   paint_land(pen, ground)
+  paint_plants(pen, ground)
 }
 
 fn animate(canvas: HTMLCanvasElement) {
   pen = canvas.get_context("2d") else return
   var last_frame = await Window.next_frame()
+  var streaks = Streaks()
   var since_splash = mudball.splash_seconds
   loop {
     seconds = await game.next_frame(edit last_frame)
     since_splash = if game.flight is none { since_splash + seconds } else { 0.0 }
     _ = screen.fit(pen)
     pen.clear_rect(0, 0, columns, rows)
+    streaks.drift(game.season.creek, seconds)
+    streaks.paint(pen, game.season.creek)
     paint_throw(pen, Point { x: 20.0, y: 42.0 }, since_splash)
+    paint_weather(pen, last_frame / 1000.0)
   }
+}
+
+// The rain is as heavy as the creek is high.
+fn paint_weather(pen: Pen, clock: F64) {
+  if game.season.weather() is :fair { return }
+  creek = game.season.creek
+  paint_rain(pen, creek, F64(creek.water.level - waterline) / Weather.flood.rise, clock)
 }
 
 fn paint_throw(pen: Pen, paws: Point, since_splash: F64) {

@@ -1,0 +1,19 @@
+import test_tabs { wait }
+import ./helpers { color_of, open_game, throw }
+
+with test_tabs
+
+test "the fourth day's rain darkens the sky and muddies the water" {
+  tab = open_game()
+  clear = color_of(tab, 3, 22)
+  for _ in 1..=3 {
+    throw(tab, 50, 22)
+    wait(2s)
+    expect color_of(tab, 70, 2, canvas: "#surface").a == 0
+    wait(2s)
+  }
+
+  throw(tab, 50, 22)
+  wait(2500ms)
+  expect color_of(tab, 70, 2, canvas: "#surface").a > 20 and color_of(tab, 3, 22).r > clear.r
+}
