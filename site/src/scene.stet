@@ -5,6 +5,7 @@ import ./aiming
 import ./game
 import ./picture/ground { Ground, paint_land, paint_water }
 import ./picture/mudball
+import ./picture/muskrat { Muskrat }
 import ./picture/pen { Pen }
 import ./picture/point { Point, middle_of }
 import ./picture/plants { paint_plants }
@@ -28,7 +29,7 @@ fn keep_ground_painted(canvas: HTMLCanvasElement) {
     _ = await Window.next_frame()
     if screen.fit(pen) or @is_ground_stale { paint_ground(pen) }
     @is_ground_stale = false
-    @is_upright = canvas.height > canvas.width
+    @is_upright = screen.is_upright(pen)
   }
 }
 
@@ -51,6 +52,7 @@ fn animate(canvas: HTMLCanvasElement) {
   pen = canvas.get_context("2d") else return
   var last_frame = await Window.next_frame()
   var streaks = Streaks()
+  var muskrat = Muskrat { at: stand_for(middle_of(aiming.first_target)) }
   var since_splash = mudball.splash_seconds
   loop {
     seconds = await game.next_frame(edit last_frame)
@@ -59,8 +61,19 @@ fn animate(canvas: HTMLCanvasElement) {
     pen.clear_rect(0, 0, columns, rows)
     streaks.drift(game.season.creek, seconds)
     streaks.paint(pen, game.season.creek)
-    paint_throw(pen, Point { x: 20.0, y: 42.0 }, since_splash)
+    steer(edit muskrat, seconds)
+    muskrat.paint(pen, false, last_frame / 1000.0)
+    paint_throw(pen, muskrat.paws(), since_splash)
     paint_weather(pen, last_frame / 1000.0)
+  }
+}
+
+// The muskrat throws from the near bank, a little upstream of its target.
+fn stand_for(target: Point) -> Point { Point { x: 4.0 + 0.6 * target.x, y: F64(rows) - 3.4 } }
+
+fn steer(edit muskrat: Muskrat, seconds: F64) {
+  if game.flight is none and aiming.target is some(cell) {
+    muskrat.go(stand_for(middle_of(cell)), middle_of(cell), 30.0, seconds)
   }
 }
 
@@ -78,6 +91,7 @@ fn paint_throw(pen: Pen, paws: Point, since_splash: F64) {
     mudball.paint_splash(pen, middle_of(cell), since_splash)
   }
 
+  if game.is_ready { mudball.paint_ball(pen, paws, 0.75) }
   if game.is_ready and aiming.target is some(target) {
     if game.season.can_throw(target) {
       mudball.paint_sight(pen, paws, middle_of(target))

@@ -1,7 +1,16 @@
 import test_tabs { wait }
-import ./helpers { color_of, open_game, throw }
+import ./helpers { aim, color_of, open_game, paint_of, throw }
 
 with test_tabs
+
+test "the muskrat runs along the bank to follow the sight" {
+  tab = open_game()
+  expect paint_of(color_of(tab, 16, 40, canvas: "#surface")) == :mud
+  aim(tab, 60, 22)
+  wait(2s)
+  expect color_of(tab, 16, 40, canvas: "#surface").a == 0
+  expect paint_of(color_of(tab, 40, 40, canvas: "#surface")) == :mud
+}
 
 test "the fourth day's rain darkens the sky and muddies the water" {
   tab = open_game()

@@ -6,6 +6,7 @@ import ../rules/grid { columns, rows, waterline }
 import ./ground { Ground }
 import ./pen { Pen, add_circle, add_line, fill, raise, stroke }
 import ./point { Point }
+import ./screen { is_upright }
 
 // `luck` is from 0 to 1, and decides what grows there and how large.
 data Seed { at: Point, luck: F64 }
@@ -22,34 +23,40 @@ fn sow(count: Int) -> List<Seed> {
   sown
 }
 
-// How far the seed's turf is above the water. It's 0 if the turf has been buried.
+// How far the seed's turf is above the waterline. It's 0 if the turf is buried or flooded.
 fn turf_height(ground: Ground, seed: Seed) -> Int {
   cell = seed.at.cell()
-  if ground.mud[cell] > ground.first_bed[cell] { 0 } else { ground.mud[cell] - ground.level }
+  if ground.level <= ground.mud[cell] <= ground.first_bed[cell] {
+    ground.mud[cell] - waterline
+  } else {
+    0
+  }
 }
 
 pub fn paint_plants(pen: Pen, ground: Ground) {
-  paint_meadow(pen, ground)
-  paint_cattails(pen, ground)
+  // Stems point up the screen, whichever way the creek runs.
+  up = if is_upright(pen) { -tau / 2.0 } else { -tau / 4.0 }
+  paint_meadow(pen, ground, up)
+  paint_cattails(pen, ground, up)
   paint_bushes(pen, ground)
 }
 
-fn add_tuft(path: Path2D, root: Point, height: F64) {
-  for lean in [-0.5, 0.05, 0.55] { add_line(path, root, root.out(lean - tau / 4.0, height)) }
+fn add_tuft(path: Path2D, root: Point, up: F64, height: F64) {
+  for lean in [-0.5, 0.05, 0.55] { add_line(path, root, root.out(up + lean, height)) }
 }
 
-fn paint_meadow(pen: Pen, ground: Ground) {
+fn paint_meadow(pen: Pen, ground: Ground, up: F64) {
   (tufts, daisies, buttercups) = (Path2D(), Path2D(), Path2D())
   for seed in seeds {
     cell = seed.at.cell()
     if turf_height(ground, seed) > 40 {
-      if seed.luck < 0.45 { add_tuft(tufts, seed.at, 0.3 + 0.6 * seed.luck) }
+      if seed.luck < 0.45 { add_tuft(tufts, seed.at, up, 0.3 + 0.6 * seed.luck) }
       if seed.luck > 0.84 {
         add_circle(if seed.luck > 0.92 { daisies } else { buttercups }, seed.at, 0.13)
       }
     } else if ground.bed[cell] > max(max(waterline + 13, ground.level), ground.mud[cell] + 20) {
       // Sedge sprouts on the highest sand.
-      if seed.luck < 0.5 { add_tuft(tufts, seed.at, 0.5) }
+      if seed.luck < 0.5 { add_tuft(tufts, seed.at, up, 0.5) }
     }
   }
 
@@ -58,13 +65,13 @@ fn paint_meadow(pen: Pen, ground: Ground) {
   fill(pen, buttercups, "#f2cf52")
 }
 
-fn paint_cattails(pen: Pen, ground: Ground) {
+fn paint_cattails(pen: Pen, ground: Ground, up: F64) {
   (leaves, heads) = (Path2D(), Path2D())
   for seed in seeds {
     if not (16 < turf_height(ground, seed) <= 52) or (seed.at.x * 0.33).sin() < 0.0 { continue }
     height = 1.0 + 0.7 * seed.luck
-    add_tuft(leaves, seed.at, height)
-    add_line(heads, seed.at.moved(0.06, 0.1 - height), seed.at.moved(0.08, -0.35 - height))
+    add_tuft(leaves, seed.at, up, height)
+    add_line(heads, seed.at.out(up + 0.05, height - 0.1), seed.at.out(up + 0.05, height + 0.35))
   }
 
   stroke(pen, leaves, "#3c6834", 0.11)

@@ -3,6 +3,8 @@ import browser
 import ../rules/grid { columns, rows }
 import ./pen { Pen }
 
+pub fn is_upright(pen: Pen) -> Bool { pen.canvas.height > pen.canvas.width }
+
 // Sizes the canvas for its place on the screen, and has the pen measure in cells. Returns whether
 // the size changed, which wipes the canvas.
 pub fn fit(pen: Pen) -> Bool {
@@ -16,7 +18,7 @@ pub fn fit(pen: Pen) -> Bool {
     canvas.height = height
   }
 
-  if height > width {
+  if is_upright(pen) {
     pen.set_transform(0, F64(height) / F64(columns), F64(width) / F64(rows), 0, 0, 0)
   } else {
     pen.set_transform(F64(width) / F64(columns), 0, 0, F64(height) / F64(rows), 0, 0)

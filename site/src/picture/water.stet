@@ -3,10 +3,10 @@ import browser
 import random
 import ../rules/creek { Creek }
 import ../rules/grid { Cell, cell_count, columns, rows }
-import ./pen { Pen, add_circle, add_line, stroke }
+import ./pen { Pen, add_circle, add_line, fill, stroke }
 import ./point { Point }
 
-const streak_count = 700
+const streak_count = 900
 const streak_seconds = 2.4
 const shades = 4
 
@@ -50,16 +50,23 @@ pub fn Streaks.drift(edit self, creek: Creek, seconds: F64) {
   }
 }
 
-// A streak fades in and out. Those of the same shade share a path, which is much quicker to paint.
+// A streak fades in and out, and the muddier the water is, the more of them show as specks of silt.
+// Those of the same shade share a path, which is much quicker to paint.
 pub fn Streaks.paint(self, pen: Pen, creek: Creek) {
   paths = List.filled_by(shades, _ => Path2D())
-  for streak in @streaks {
+  specks = Path2D()
+  for index, streak in @streaks {
     tail = carried(creek, streak.at, -3.0)
     if not is_wet(creek, streak.at) or not is_wet(creek, tail) { continue }
     brightness = 2.0 * min(streak.age, streak_seconds - streak.age) / streak_seconds
-    add_line(paths[(brightness * F64(shades)).to_int_clamped(0, shades - 1)], tail, streak.at)
+    if index % 60 < min(creek.silt.afloat[streak.at.cell()], 30) {
+      add_circle(specks, streak.at, 0.05 + 0.1 * brightness)
+    } else {
+      add_line(paths[(brightness * F64(shades)).to_int_clamped(0, shades - 1)], tail, streak.at)
+    }
   }
 
+  fill(pen, specks, "#e3c68a")
   for shade, path in paths {
     stroke(pen, path, "rgb(255 255 255 / {0.09 * F64(shade + 1)})", 0.11)
   }
@@ -76,7 +83,7 @@ pub fn wash(pen: Pen, color_of: fn(Cell) -> [u8; 4]) {
 }
 
 pub fn paint_silt(pen: Pen, creek: Creek) {
-  wash(pen, cell => [186, 146, 84, u8((3 * creek.silt.afloat[cell] - 12).clamp(0, 175))])
+  wash(pen, cell => [186, 146, 84, u8((4 * creek.silt.afloat[cell] - 16).clamp(0, 175))])
 }
 
 // Each drop falls in a new place whenever its ring has faded.
