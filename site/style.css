@@ -5,8 +5,37 @@
 :root {
   --font-heading: "Iowan Old Style", "Palatino Linotype", Palatino, Georgia, serif;
   --radius: 10px;
+  --paper: light-dark(#fffbf0, #212a27);
 }
 
-body { background: light-dark(#f5efdf, #171d1b) }
-main { max-width: 100rem; margin-inline: auto; padding: 1rem 1.5rem }
+html, body { background: light-dark(#f5efdf, #171d1b) }
 
+/* The page is as wide as it can be while the whole creek and its controls fit the window. */
+main {
+  display: grid;
+  grid-template-columns: minmax(0, 1fr) 17rem;
+  gap: 0.75rem 1.25rem;
+  max-width: max(60rem, (100svh - 16.5rem) * 80 / 44 + 21.25rem);
+  margin-inline: auto;
+  padding: 1rem 1.5rem;
+}
+
+main > header {
+  display: flex;
+  flex-wrap: wrap;
+  grid-column: 1 / -1;
+  align-items: center;
+  justify-content: space-between;
+  gap: 0.5rem 1rem;
+}
+
+h1 { font-size: clamp(1.6rem, 3vw, 2.2rem); color: light-dark(#4f3522, #efdfb0) }
+
+.play, aside { display: grid; grid-template-columns: minmax(0, 1fr); align-content: start; gap: 0.75rem }
+
+.card { padding: 0.9rem 1rem; background: var(--paper) }
+.card h2 { margin: 0; font: 700 1.15rem var(--font-heading) }
+
+@media (max-width: 56rem) {
+  main { grid-template-columns: minmax(0, 1fr); padding: 0.75rem }
+}

@@ -1,0 +1,20 @@
+import test_tabs { css, wait }
+import ../helpers { open_game, text_of, throw }
+
+test "the calendar counts off the days and the mudballs, and forecasts the rain" with test_tabs {
+  tab = open_game()
+  expect text_of(tab, "#day") == "Day 1" and tab.count(css(".ball:not(.thrown)")) == 20
+  expect tab.count(css(".rain")) == 4 and tab.count(css("li:nth-child(4) .rain")) == 1
+  throw(tab, 30, 22)
+  wait(4s)
+  expect text_of(tab, "#day") == "Day 2" and tab.count(css(".ball:not(.thrown)")) == 19
+  expect tab.attribute(css(".today"), "title") == "Day 2: fair"
+}
+
+test "fast-forward shortens the day" with test_tabs {
+  tab = open_game()
+  tab.click("Fast-forward")
+  throw(tab, 30, 22)
+  wait(2s)
+  expect text_of(tab, "#day") == "Day 2"
+}

@@ -1,0 +1,28 @@
+import test_tabs { BrowserTab, css, wait }
+import ../helpers { open_game, text_of, throw }
+import ../rules/grid { cell_at }
+import ../rules/season { Season }
+
+fn figures(tab: BrowserTab) -> List<Int> {
+  tab.texts(css("#ledger dd")).filter_map(text => text.replace(",", "").to_int())
+}
+
+test "the ledger balances at noon, and by morning shows what the rules worked out" with test_tabs {
+  tab = open_game()
+  throw(tab, 30, 22)
+  wait(2s)
+  expect figures(tab)[3] == figures(tab)[7] > figures(tab)[0] + 1250
+  wait(2s)
+
+  var season = Season(:pool)
+  season.throw(cell_at(30, 22))
+  while season.phase is :flowing { season.flow() }
+  silt = season.creek.silt
+  total = silt.at_start + silt.washed_in + 1250
+  expect figures(tab)[..4] == [season.creek.first_bed.sum(), silt.washed_in, 1250, total]
+  expect figures(tab)[4..] == [silt.bed.sum(), silt.afloat.sum(), silt.washed_out, total]
+
+  area = season.island.size
+  expect area > 0 and text_of(tab, "#area") == "{area} of 240 sq ft"
+  expect text_of(tab, "#margin") == "{240 - area} short of a lodge"
+}
