@@ -36,6 +36,11 @@ h1 { font-size: clamp(1.6rem, 3vw, 2.2rem); color: light-dark(#4f3522, #efdfb0) 
 .card { padding: 0.9rem 1rem; background: var(--paper) }
 .card h2 { margin: 0; font: 700 1.15rem var(--font-heading) }
 
+#advice { min-height: 4lh; margin: 0.4rem 0 0 }
+
+button:not(.primary, .danger, .ghost) { background: var(--paper); box-shadow: 0 0 0 1px var(--border) }
+button[aria-pressed="true"]:not(.ghost) { background: var(--primary); color: var(--primary-foreground) }
+
 @media (max-width: 56rem) {
   main { grid-template-columns: minmax(0, 1fr); padding: 0.75rem }
 }

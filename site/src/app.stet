@@ -1,8 +1,9 @@
-import icons { Icon }
+import ./advice { advice_for }
 import ./game
 import ./panels/calendar { Calendar }
 import ./panels/island_meter { IslandMeter }
 import ./panels/ledger { Ledger }
+import ./panels/toolbar { Toolbar }
 import ./scene { Scene }
 
 view Page() {
@@ -16,14 +17,14 @@ view Page() {
     <div class="play">
       <Calendar/>
       <Scene/>
-      <div class="row">
-        <button aria-pressed={game.is_hurried} on.click={game.toggle_hurry()}>
-          <Icon name={icons.fast_forward}/>"Fast-forward"
-        </button>
-      </div>
+      <Toolbar/>
     </div>
     <aside>
       <IslandMeter/>
+      <section class="card">
+        <h2>"The muskrat says"</h2>
+        <p id="advice" role="status">{advice_for(game.season)}</p>
+      </section>
       <Ledger/>
     </aside>
   </main>

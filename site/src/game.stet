@@ -13,6 +13,7 @@ pub data Flight { target: Cell, progress: F64 = 0.0 }
 pub var season = Season(:pool)
 pub var flight: Flight? = none
 pub var is_hurried = false
+pub var shows_speeds = false
 
 // The fraction of a tick that the last frame left over.
 var ticks_due = 0.0
@@ -26,6 +27,7 @@ pub fn start(reach: Reach) {
 }
 
 pub fn toggle_hurry() { @is_hurried = not @is_hurried }
+pub fn toggle_speeds() { @shows_speeds = not @shows_speeds }
 
 pub fn fling(target: Cell) {
   if @flight is none and @season.can_throw(target) { @flight = Flight { target } }

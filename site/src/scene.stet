@@ -4,6 +4,7 @@ import browser
 import ./aiming
 import ./game
 import ./picture/ground { Ground, paint_land, paint_water }
+import ./picture/marks { outline_island, paint_speeds }
 import ./picture/mudball
 import ./picture/muskrat { Muskrat }
 import ./picture/pen { Pen }
@@ -17,8 +18,11 @@ import ./rules/weather { Weather }
 var is_ground_stale = true
 var is_upright = false
 
+// Comparing this is much cheaper than comparing the ground itself.
+live moment = (game.season.creek.reach, game.season.phase, game.season.day, game.season.tick)
+
 task notice_changes {
-  restart on game.season.creek.reach, game.season.throws.size, game.season.day, game.season.tick
+  restart on @moment, game.shows_speeds
 
   @is_ground_stale = true
 }
@@ -44,7 +48,9 @@ fn paint_ground(pen: Pen) {
 
   paint_water(pen, ground)
   paint_silt(pen, creek)
+  if game.shows_speeds { paint_speeds(pen, creek) }
   paint_land(pen, ground)
+  if game.season.phase is :aiming { outline_island(pen, ground.bed, game.season.island) }
   paint_plants(pen, ground)
 }
 
@@ -118,5 +124,11 @@ pub view Scene() {
       on.pointerleave={aiming.cancel()}
       on.keydown={aiming.press_key(event, @is_upright)}
     ></canvas>
+    if game.shows_speeds {
+      <p class="legend">
+        <span class="fast">"Fast water lifts silt"</span>
+        <span class="slow">"Slow water drops it"</span>
+      </p>
+    }
   </div>
 }

@@ -1,7 +1,25 @@
 import test_tabs { wait }
-import ./helpers { aim, color_of, open_game, paint_of, throw }
+import ./helpers { aim, color_of, open_game, paint_of, text_of, throw }
 
 with test_tabs
+
+test "the current's colors agree with the words under the sight" {
+  tab = open_game()
+  throw(tab, 25, 22)
+  wait(4s)
+  plain = color_of(tab, 5, 22)
+  tab.click("Show the current")
+  wait(500ms)
+
+  aim(tab, 30, 22)
+  behind = color_of(tab, 30, 22)
+  expect text_of(tab, "#spot").starts_with("Slow water") and behind.r > 160 and behind.g > 180
+  aim(tab, 25, 18)
+  beside = color_of(tab, 25, 18)
+  expect text_of(tab, "#spot").starts_with("Fast water") and beside.r > beside.g
+  aim(tab, 5, 22)
+  expect text_of(tab, "#spot").starts_with("Steady water") and color_of(tab, 5, 22) == plain
+}
 
 test "the muskrat runs along the bank to follow the sight" {
   tab = open_game()

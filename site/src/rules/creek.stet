@@ -66,8 +66,11 @@ pub fn Creek.splat(edit self, target: Cell) {
   for part in 0..25 {
     (right, down) = (part % 5 - 2, part / 5 - 2)
     cell = nearest_cell(column_of(target) + right, row_of(target) + down)
-    @silt.heap(cell, 10 * (9 - right * right - down * down))
-    @mud[cell] = @silt.bed[cell]
+    grains = 10 * (9 - right * right - down * down)
+    @silt.heap(cell, grains)
+
+    // The spatter in the four corners is too thin to bind.
+    if grains > 10 { @mud[cell] = @silt.bed[cell] }
   }
 }
 

@@ -1,0 +1,58 @@
+// The words that help a player read the creek.
+import ./rules/creek { Creek, fast, slow }
+import ./rules/grid { Cell, waterline }
+import ./rules/season { Season, flood_day, mudballs }
+
+pub fn describe_spot(creek: Creek, cell: Cell) -> Text {
+  if creek.is_grassy(cell) { return "Grass. Mud would be wasted here." }
+  depth = creek.water.level - creek.silt.bed[cell]
+  if depth <= 0 { return "Dry ground. Mud here makes it firmer." }
+
+  deep = "{depth.with_noun("grain", "grains")} deep"
+  speed = creek.current.speed(cell)
+  if speed > fast { return "Fast water, {deep}. It lifts silt." }
+  if speed < slow { return "Slow water, {deep}. It drops silt." }
+  "Steady water, {deep}. It carries silt by."
+}
+
+pub fn advice_for(season: Season) -> Text {
+  if season.day == flood_day {
+    return "Here comes the flood! Only what's dry after it will count."
+  }
+
+  if season.phase is :aiming {
+    if has_lost_ground(season) {
+      return "The island has shrunk! Fast water may be cutting it up, or it may have touched a bank."
+    }
+
+    if season.throws.last() is some(cell) and season.creek.silt.bed[cell] < waterline {
+      return "That one went under. Throw another on top, or try slower, shallower water."
+    }
+
+    if season.day > 1 and season.island.is_empty() {
+      return "Ground that touches a bank is no island. Try farther out."
+    }
+  }
+
+  if season.weather() is :rain {
+    return "Rain today. The creek will run high and muddy, and sandbars grow fastest then."
+  }
+
+  tip_on(season.day)
+}
+
+// Whether the island is less than two thirds of what it was yesterday morning.
+fn has_lost_ground(season: Season) -> Bool {
+  before = season.snapshots.last_where(snapshot => snapshot.day == season.day - 2) else return false
+  before.island.size >= 20 and 3 * season.island.size < 2 * before.island.size
+}
+
+table tip_on(day: Int) -> Str {
+  1               => "Click or tap the water to throw. Start in midstream and well upstream, so sand has room to gather."
+  2..=3           => "The water slows behind a lump, and drops its silt. A wider lump shelters a wider bar."
+  4..=7           => "Leave a gap behind each row of lumps. The creek will fill it in for free."
+  8..=12          => "Pale water is shallow, so a mudball there makes more dry ground."
+  13..=16         => "Keep a channel open on each side. If my island touches a bank, the mink can walk over."
+  season.mudballs => "This is the last mudball, and then comes the flood."
+  else            => "The flood is near, and it strips loose sand. I'd like some ground to spare."
+}

@@ -1,0 +1,33 @@
+import ./rules/grid { cell_at }
+
+fn after(throws: [(Int, Int)]) -> Season {
+  var season = Season(:pool)
+  for (column, row) in throws {
+    season.throw(cell_at(column, row))
+    while season.phase is :flowing { season.flow() }
+  }
+
+  season
+}
+
+test "a spot is described by what's there" {
+  creek = after([(25, 20), (25, 23)]).creek
+  expect describe_spot(creek, cell_at(25, 1)).starts_with("Grass")
+  expect describe_spot(creek, cell_at(25, 22)).starts_with("Dry ground")
+  expect describe_spot(creek, cell_at(25, 17)).starts_with("Fast water")
+  expect describe_spot(creek, cell_at(31, 22)).starts_with("Slow water")
+  depth = 120 - creek.silt.bed[cell_at(5, 22)]
+  expect describe_spot(creek, cell_at(5, 22)).starts_with("Steady water, {depth} grains deep.")
+}
+
+test "the advice answers what has just happened" {
+  expect advice_for(after([])).starts_with("Click or tap")
+  expect advice_for(after([(25, 22)])).starts_with("The water slows")
+  expect advice_for(after([(44, 7)])).starts_with("Ground that touches a bank")
+  expect advice_for(after([(44, 22), (44, 22), (44, 22)])).starts_with("Rain today")
+}
+
+test "a jetty turns the channel into the island, and the advice notices the loss" {
+  season = after([(44, 15), (44, 13), (44, 13), (44, 6), (44, 9), (44, 9)])
+  expect advice_for(season).starts_with("The island has shrunk")
+}

@@ -1,0 +1,19 @@
+// What's under the sight, and the buttons that change how the creek is watched.
+import icons { Icon }
+import ../advice { describe_spot }
+import ../aiming
+import ../game
+
+pub view Toolbar() {
+  <div class="row">
+    <button aria-pressed={game.shows_speeds} on.click={game.toggle_speeds()}>
+      <Icon name={icons.gauge}/>"Show the current"
+    </button>
+    <button aria-pressed={game.is_hurried} on.click={game.toggle_hurry()}>
+      <Icon name={icons.fast_forward}/>"Fast-forward"
+    </button>
+    <p id="spot" class="end muted">
+      if aiming.target is some(cell) { {describe_spot(game.season.creek, cell)} }
+    </p>
+  </div>
+}
