@@ -3,6 +3,7 @@ import ./game
 import ./panels/calendar { Calendar }
 import ./panels/island_meter { IslandMeter }
 import ./panels/ledger { Ledger }
+import ./panels/player { Player }
 import ./panels/toolbar { Toolbar }
 import ./scene { Scene }
 
@@ -17,7 +18,7 @@ view Page() {
     <div class="play">
       <Calendar/>
       <Scene/>
-      <Toolbar/>
+      if game.season.phase is :over { <Player/> } else { <Toolbar/> }
     </div>
     <aside>
       <IslandMeter/>

@@ -45,3 +45,13 @@ pub fn paint_of(color: TestColor) -> Paint {
 }
 
 pub fn text_of(tab: BrowserTab, selector: Str) -> Text { tab.texts(css(selector)).join(" | ") }
+
+// Throws all twenty mudballs, and returns as the flood begins.
+pub fn play_to_flood(tab: BrowserTab, plan: fn(Int) -> (Int, Int)) {
+  tab.click("Fast-forward")
+  for turn in 0..20 {
+    (column, row) = plan(turn)
+    throw(tab, column, row)
+    wait(2s)
+  }
+}

@@ -4,7 +4,7 @@ import browser
 import ./aiming
 import ./game
 import ./picture/ground { Ground, paint_land, paint_water }
-import ./picture/marks { outline_island, paint_speeds }
+import ./picture/marks { outline_first_banks, outline_island, paint_speeds }
 import ./picture/mudball
 import ./picture/muskrat { Muskrat }
 import ./picture/pen { Pen }
@@ -13,7 +13,9 @@ import ./picture/plants { paint_plants }
 import ./picture/screen
 import ./picture/water { Streaks, paint_rain, paint_silt }
 import ./rules/grid { columns, rows, waterline }
+import ./rules/season { Snapshot }
 import ./rules/weather { Weather }
+import ./timelapse
 
 var is_ground_stale = true
 var is_upright = false
@@ -22,7 +24,7 @@ var is_upright = false
 live moment = (game.season.creek.reach, game.season.phase, game.season.day, game.season.tick)
 
 task notice_changes {
-  restart on @moment, game.shows_speeds
+  restart on @moment, game.shows_speeds, timelapse.frame
 
   @is_ground_stale = true
 }
@@ -38,6 +40,23 @@ fn keep_ground_painted(canvas: HTMLCanvasElement) {
 }
 
 fn paint_ground(pen: Pen) {
+  if timelapse.snapshot is some(snapshot) {
+    paint_snapshot(pen, snapshot)
+  } else {
+    paint_today(pen)
+  }
+}
+
+fn paint_snapshot(pen: Pen, snapshot: Snapshot) {
+  first_bed = game.season.creek.first_bed
+  ground = Ground { bed: snapshot.bed, mud: snapshot.mud, first_bed, level: snapshot.level }
+  paint_water(pen, ground)
+  paint_land(pen, ground)
+  paint_plants(pen, ground)
+  outline_first_banks(pen, first_bed)
+}
+
+fn paint_today(pen: Pen) {
   creek = game.season.creek
   ground = Ground {
     bed: creek.silt.bed,
@@ -66,7 +85,9 @@ fn animate(canvas: HTMLCanvasElement) {
     _ = screen.fit(pen)
     pen.clear_rect(0, 0, columns, rows)
     streaks.drift(game.season.creek, seconds)
-    streaks.paint(pen, game.season.creek)
+
+    // Snapshots don't record the current.
+    if timelapse.snapshot is none or timelapse.is_at_end { streaks.paint(pen, game.season.creek) }
     steer(edit muskrat, seconds)
     muskrat.paint(pen, false, last_frame / 1000.0)
     paint_throw(pen, muskrat.paws(), since_splash)
@@ -124,7 +145,9 @@ pub view Scene() {
       on.pointerleave={aiming.cancel()}
       on.keydown={aiming.press_key(event, @is_upright)}
     ></canvas>
-    if game.shows_speeds {
+    if timelapse.snapshot is not none {
+      <p class="legend">"Time-lapse. The dots are the first banks."</p>
+    } else if game.shows_speeds {
       <p class="legend">
         <span class="fast">"Fast water lifts silt"</span>
         <span class="slow">"Slow water drops it"</span>

@@ -5,7 +5,7 @@ import ../rules/season { flood_day, mudballs }
 import ../rules/weather { weather_on }
 
 pub table day_name(day: Int) -> Text {
-  0                => "Before the first throw"
+  0                => "The start"
   season.flood_day => "The flood"
   else             => "Day {day}"
 }

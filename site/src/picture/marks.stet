@@ -30,3 +30,12 @@ pub fn outline_island(pen: Pen, bed: [Grains], island: [Cell]) {
   stroke(pen, shore, "#d9772b", 0.2)
   pen.set_line_dash(List<F64>())
 }
+
+// Dots the shores as they were before the first throw.
+pub fn outline_first_banks(pen: Pen, first_bed: [Grains]) {
+  shores = path_of(Relief.of(cell => first_bed[cell]).contours(waterline))
+  pen.set_line_dash([0.0, 0.7])
+  stroke(pen, shores, "rgb(40 30 10 / 0.5)", 0.38)
+  stroke(pen, shores, "white", 0.26)
+  pen.set_line_dash(List<F64>())
+}
