@@ -1,6 +1,7 @@
 // The words that help a player read the creek.
 import ./rules/creek { Creek, fast, slow }
 import ./rules/grid { Cell, waterline }
+import ./rules/lodge { Outcome }
 import ./rules/season { Season, flood_day, mudballs }
 
 pub fn describe_spot(creek: Creek, cell: Cell) -> Text {
@@ -16,6 +17,7 @@ pub fn describe_spot(creek: Creek, cell: Cell) -> Text {
 }
 
 pub fn advice_for(season: Season) -> Text {
+  if season.outcome() is some(outcome) { return farewell(outcome) }
   if season.day == flood_day {
     return "Here comes the flood! Only what's dry after it will count."
   }
@@ -45,6 +47,11 @@ pub fn advice_for(season: Season) -> Text {
 fn has_lost_ground(season: Season) -> Bool {
   before = season.snapshots.last_where(snapshot => snapshot.day == season.day - 2) else return false
   before.island.size >= 20 and 3 * season.island.size < 2 * before.island.size
+}
+
+table farewell(outcome: Outcome) -> Str {
+  :built(_) => "Dry feet at last, and water on every side. Thank you!"
+  :short(_) => "Not this year. Try short rows of lumps across the stream, one behind another, with gaps for sand."
 }
 
 table tip_on(day: Int) -> Str {

@@ -5,6 +5,7 @@ import ./panels/island_meter { IslandMeter }
 import ./panels/ledger { Ledger }
 import ./panels/player { Player }
 import ./panels/toolbar { Toolbar }
+import ./panels/verdict { Verdict }
 import ./scene { Scene }
 
 view Page() {
@@ -16,7 +17,7 @@ view Page() {
       </hgroup>
     </header>
     <div class="play">
-      <Calendar/>
+      if game.outcome is some(outcome) { <Verdict outcome={outcome}/> } else { <Calendar/> }
       <Scene/>
       if game.season.phase is :over { <Player/> } else { <Toolbar/> }
     </div>

@@ -18,6 +18,7 @@ pub var shows_speeds = false
 // The fraction of a tick that the last frame left over.
 var ticks_due = 0.0
 
+pub live outcome = @season.outcome()
 pub live is_ready = @season.phase is :aiming and @flight is none
 pub live mudballs_left = @season.mudballs_left() - if @flight is none { 0 } else { 1 }
 

@@ -11,7 +11,7 @@ pub fn Muskrat.paws(self) -> Point { @at.out(@heading, 2.9) }
 
 // Heads for `goal` at `speed` cells a second, and once it's close, turns to face `sight`.
 pub fn Muskrat.go(edit self, goal: Point, sight: Point, speed: F64, seconds: F64) {
-  distance = (goal.x - @at.x).hypot(goal.y - @at.y)
+  distance = @at.distance_to(goal)
   wanted = @at.angle_to(if distance > 3.0 { goal } else { sight })
   turn = (wanted - @heading + pi).floor_mod(tau) - pi
   @heading += turn * min(1.0, 9.0 * seconds)

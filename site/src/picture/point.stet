@@ -21,4 +21,5 @@ pub fn Point.out(self, angle: F64, distance: F64) -> Point {
   @moved(angle.cos() * distance, angle.sin() * distance)
 }
 
+pub fn Point.distance_to(self, other: Point) -> F64 { (other.x - @x).hypot(other.y - @y) }
 pub fn Point.angle_to(self, other: Point) -> F64 { (other.y - @y).atan2(other.x - @x) }

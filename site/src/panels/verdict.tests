@@ -1,0 +1,60 @@
+import test_tabs { css, wait }
+import ../helpers { color_of, open_game, paint_at, play_to_flood, text_of, throw }
+import ../rules/grid { cell_at, column_of, row_of }
+import ../rules/season { Season }
+
+with test_tabs
+
+fn in_pairs(turn: Int) -> (Int, Int) { (14 + 5 * (turn / 2), 20 + 4 * (turn % 2)) }
+
+// Plays the same throws with no page, to learn what the page should show.
+fn by_the_rules(plan: fn(Int) -> (Int, Int)) -> Season {
+  var season = Season(:pool)
+  for turn in 0..20 {
+    (column, row) = plan(turn)
+    season.throw(cell_at(column, row))
+    while season.phase is :flowing { season.flow() }
+  }
+
+  season
+}
+
+test "a large enough island gets the lodge, and playing again clears it away" {
+  set_time_limit(5m)
+  expected = by_the_rules(in_pairs)
+  some(:built(site)) = expected.outcome() else panic("this plan wins")
+  area = expected.island.size
+
+  tab = open_game()
+  play_to_flood(tab, in_pairs)
+  wait(20s)
+  expect text_of(tab, "#verdict > *")
+    == "The muskrat has a home! | An island of {area} sq ft was left, and a lodge needs 240."
+  expect text_of(tab, "#margin") == "Room for a lodge, with {area - 240} to spare"
+  expect color_of(tab, column_of(site), row_of(site), canvas: "#surface").a == 255
+  expect paint_at(tab, column_of(site), row_of(site)) != :water
+
+  throw(tab, 5, 22)
+  wait(1s)
+  expect tab.texts(css("#ledger dd"))[2] == "25,000"
+
+  tab.click("Play again")
+  wait(500ms)
+  expect text_of(tab, "#left") == "20 mudballs left" and text_of(tab, "#area") == "0 of 240 sq ft"
+  expect color_of(tab, column_of(site), row_of(site), canvas: "#surface").a < 255
+  expect paint_at(tab, column_of(site), row_of(site)) == :water
+}
+
+test "an island that's too small gets no lodge, and the shortfall is shown" {
+  set_time_limit(5m)
+  area = by_the_rules(_ => (30, 22)).island.size
+
+  tab = open_game()
+  play_to_flood(tab, _ => (30, 22))
+  wait(14s)
+  expect text_of(tab, "#verdict h2") == "No lodge: {240 - area} sq ft short"
+  expect text_of(tab, "#verdict p") == "An island of {area} sq ft was left, and a lodge needs 240."
+
+  // The oval of what was needed is a faint wash over the island.
+  expect 0 < color_of(tab, 32, 22, canvas: "#surface").a < 100
+}

@@ -1,0 +1,68 @@
+// The lower canvas, which has the ground and is only painted when that changes.
+import browser
+import ../game
+import ../picture/ground { Ground, paint_land, paint_water }
+import ../picture/marks { outline_first_banks, outline_island, paint_speeds }
+import ../picture/pen { Pen }
+import ../picture/plants { paint_plants }
+import ../picture/screen
+import ../picture/water { paint_silt }
+import ../rules/season { Snapshot }
+import ../timelapse
+
+var is_stale = true
+pub var is_upright = false
+
+// Comparing this is much cheaper than comparing the ground itself.
+live moment = (game.season.creek.reach, game.season.phase, game.season.day, game.season.tick)
+
+task notice_changes {
+  restart on @moment, game.shows_speeds, timelapse.frame
+
+  @is_stale = true
+}
+
+pub fn keep_painted(canvas: HTMLCanvasElement) {
+  pen = canvas.get_context("2d") else return
+  loop {
+    _ = await Window.next_frame()
+    if screen.fit(pen) or @is_stale { paint_ground(pen) }
+    @is_stale = false
+    @is_upright = screen.is_upright(pen)
+  }
+}
+
+fn paint_ground(pen: Pen) {
+  if timelapse.snapshot is some(snapshot) {
+    paint_snapshot(pen, snapshot)
+  } else {
+    paint_today(pen)
+  }
+}
+
+fn paint_snapshot(pen: Pen, snapshot: Snapshot) {
+  first_bed = game.season.creek.first_bed
+  ground = Ground { bed: snapshot.bed, mud: snapshot.mud, first_bed, level: snapshot.level }
+  paint_water(pen, ground)
+  paint_land(pen, ground)
+  paint_plants(pen, ground)
+  if timelapse.is_at_end { outline_island(pen, snapshot.bed, snapshot.island) }
+  outline_first_banks(pen, first_bed)
+}
+
+fn paint_today(pen: Pen) {
+  creek = game.season.creek
+  ground = Ground {
+    bed: creek.silt.bed,
+    mud: creek.mud,
+    first_bed: creek.first_bed,
+    level: creek.water.level,
+  }
+
+  paint_water(pen, ground)
+  paint_silt(pen, creek)
+  if game.shows_speeds { paint_speeds(pen, creek) }
+  paint_land(pen, ground)
+  if game.season.phase is :aiming { outline_island(pen, ground.bed, game.season.island) }
+  paint_plants(pen, ground)
+}
