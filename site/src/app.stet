@@ -1,9 +1,11 @@
+import widgets/dialog
 import ./advice { advice_for }
 import ./game
 import ./panels/calendar { Calendar }
 import ./panels/island_meter { IslandMeter }
 import ./panels/ledger { Ledger }
 import ./panels/player { Player }
+import ./panels/reach_picker { ReachPicker }
 import ./panels/toolbar { Toolbar }
 import ./panels/verdict { Verdict }
 import ./scene { Scene }
@@ -15,6 +17,7 @@ view Page() {
         <h1>"Mudballs in the Creek"</h1>
         <p>"A muskrat needs an island. You have twenty throws, and the current does the rest."</p>
       </hgroup>
+      <ReachPicker/>
     </header>
     <div class="play">
       if game.outcome is some(outcome) { <Verdict outcome={outcome}/> } else { <Calendar/> }
@@ -29,5 +32,6 @@ view Page() {
       </section>
       <Ledger/>
     </aside>
+    <dialog.ConfirmDialog/>
   </main>
 }

@@ -1,7 +1,9 @@
 // The season that's being played, and the clock that moves it along.
+import widgets/dialog
+import ./records
 import ./rules/grid { Cell }
 import ./rules/reaches { Reach }
-import ./rules/season { Season }
+import ./rules/season { Season, mudballs }
 
 const ticks_a_second = 50.0
 const flight_seconds = 0.6
@@ -21,10 +23,27 @@ var ticks_due = 0.0
 pub live outcome = @season.outcome()
 pub live is_ready = @season.phase is :aiming and @flight is none
 pub live mudballs_left = @season.mudballs_left() - if @flight is none { 0 } else { 1 }
+pub live is_under_way = @mudballs_left < mudballs and @outcome is none
 
 pub fn start(reach: Reach) {
   @season = Season(reach)
   @flight = none
+}
+
+pub action ask_to_start(reach: Reach) {
+  skip if running
+
+  if @is_under_way {
+    is_sure = await dialog.confirm(
+      "Give up this season?",
+      detail: "The mud that you've thrown will be lost.",
+      accept: "Give it up",
+      decline: "Keep playing",
+    )
+    if not is_sure { return }
+  }
+
+  start(reach)
 }
 
 pub fn toggle_hurry() { @is_hurried = not @is_hurried }
@@ -66,4 +85,6 @@ fn flow(seconds: F64) {
     @ticks_due -= 1.0
     @season.flow()
   }
+
+  if @season.phase is :over { records.note(@season.creek.reach, @season.island.size) }
 }

@@ -12,6 +12,9 @@ pub view Toolbar() {
     <button aria-pressed={game.is_hurried} on.click={game.toggle_hurry()}>
       <Icon name={icons.fast_forward}/>"Fast-forward"
     </button>
+    <button disabled={not game.is_under_way} on.click={game.ask_to_start(game.season.creek.reach)}>
+      <Icon name={icons.rotate_ccw}/>"Start over"
+    </button>
     <p id="spot" class="end muted">
       if aiming.target is some(cell) { {describe_spot(game.season.creek, cell)} }
     </p>

@@ -1,6 +1,7 @@
 // How the season came out.
 import ../game
 import ../rules/lodge { Outcome }
+import ../rules/reaches { Reach }
 
 pub view Verdict(outcome: Outcome) {
   reach = game.season.creek.reach
@@ -18,5 +19,8 @@ pub view Verdict(outcome: Outcome) {
       </p>
     </div>
     <button class="end" on.click={game.start(reach)}>"Play again"</button>
+    if outcome is :built(_) and Reach.all.get(Int(reach) + 1) is some(next) {
+      <button class="primary" on.click={game.start(next)}>"On to {next.title}"</button>
+    }
   </div>
 }

@@ -19,7 +19,7 @@ fn by_the_rules(plan: fn(Int) -> (Int, Int)) -> Season {
   season
 }
 
-test "a large enough island gets the lodge, and playing again clears it away" {
+test "a large enough island gets the lodge, and the way on to the next reach" {
   set_time_limit(5m)
   expected = by_the_rules(in_pairs)
   some(:built(site)) = expected.outcome() else panic("this plan wins")
@@ -38,11 +38,13 @@ test "a large enough island gets the lodge, and playing again clears it away" {
   wait(1s)
   expect tab.texts(css("#ledger dd"))[2] == "25,000"
 
-  tab.click("Play again")
+  tab.click("On to Heron Bend")
   wait(500ms)
-  expect text_of(tab, "#left") == "20 mudballs left" and text_of(tab, "#area") == "0 of 240 sq ft"
+  expect text_of(tab, "#left") == "20 mudballs left" and text_of(tab, "#area") == "0 of 280 sq ft"
   expect color_of(tab, column_of(site), row_of(site), canvas: "#surface").a < 255
   expect paint_at(tab, column_of(site), row_of(site)) == :water
+  tab.reload()
+  expect text_of(tab, "#pool small") == "Best: {area} sq ft"
 }
 
 test "an island that's too small gets no lodge, and the shortfall is shown" {
@@ -50,6 +52,7 @@ test "an island that's too small gets no lodge, and the shortfall is shown" {
   area = by_the_rules(_ => (30, 22)).island.size
 
   tab = open_game()
+  tab.store(:local, "mudballs.records", `{"best_areas": {"pool": 239}}`)
   play_to_flood(tab, _ => (30, 22))
   wait(14s)
   expect text_of(tab, "#verdict h2") == "No lodge: {240 - area} sq ft short"
@@ -57,4 +60,8 @@ test "an island that's too small gets no lodge, and the shortfall is shown" {
 
   // The oval of what was needed is a faint wash over the island.
   expect 0 < color_of(tab, 32, 22, canvas: "#surface").a < 100
+  expect text_of(tab, "#pool small") == "Best: 239 sq ft"
+  expect text_of(tab, ".verdict button") == "Play again"
+  tab.click("Play again")
+  expect text_of(tab, "#left") == "20 mudballs left" and text_of(tab, "#area") == "0 of 240 sq ft"
 }

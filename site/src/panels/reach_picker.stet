@@ -1,0 +1,29 @@
+// Chooses which stretch of the creek to play.
+import icons { Icon }
+import ../game
+import ../records
+import ../rules/reaches { Reach }
+
+pub view ReachPicker() {
+  <div class="reaches" role="group" aria-label="Stretch of creek">
+    for reach in Reach.all {
+      is_chosen = reach == game.season.creek.reach
+      best = records.best_on(reach)
+      <button
+        id={reach.name}
+        aria-pressed={is_chosen}
+        on.click={if not is_chosen { game.ask_to_start(reach) }}
+      >
+        <strong>
+          {reach.title}
+          if (best else 0) >= reach.lodge_area {
+            <Icon name={icons.house} aria-label="Lodge built"/>
+          }
+        </strong>
+        <small>
+          if best is some(area) { "Best: {area} sq ft" } else { {reach.blurb} }
+        </small>
+      </button>
+    }
+  </div>
+}
