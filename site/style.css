@@ -29,6 +29,8 @@ main > header {
   gap: 0.5rem 1rem;
 }
 
+main > footer { grid-column: 1 / -1; font-size: 0.85rem }
+
 h1 { font-size: clamp(1.6rem, 3vw, 2.2rem); color: light-dark(#4f3522, #efdfb0) }
 
 .play, aside { display: grid; grid-template-columns: minmax(0, 1fr); align-content: start; gap: 0.75rem }
@@ -43,4 +45,6 @@ button[aria-pressed="true"]:not(.ghost) { background: var(--primary); color: var
 
 @media (max-width: 56rem) {
   main { grid-template-columns: minmax(0, 1fr); padding: 0.75rem }
+  #advice { min-height: 2lh }
+  #spot { width: 100%; min-height: 1lh }
 }

@@ -55,7 +55,7 @@ table farewell(outcome: Outcome) -> Str {
 }
 
 table tip_on(day: Int) -> Str {
-  1               => "Click or tap the water to throw. Start in midstream and well upstream, so sand has room to gather."
+  1               => "Start far from both banks and well upstream, so that sand has room to gather behind the lump."
   2..=3           => "The water slows behind a lump, and drops its silt. A wider lump shelters a wider bar."
   4..=7           => "Leave a gap behind each row of lumps. The creek will fill it in for free."
   8..=12          => "Pale water is shallow, so a mudball there makes more dry ground."

@@ -21,7 +21,7 @@ test "a spot is described by what's there" {
 }
 
 test "the advice answers what has just happened" {
-  expect advice_for(after([])).starts_with("Click or tap")
+  expect advice_for(after([])).starts_with("Start far from both banks")
   expect advice_for(after([(25, 22)])).starts_with("The water slows")
   expect advice_for(after([(44, 7)])).starts_with("Ground that touches a bank")
   expect advice_for(after([(44, 22), (44, 22), (44, 22)])).starts_with("Rain today")

@@ -32,6 +32,12 @@ view Page() {
       </section>
       <Ledger/>
     </aside>
+    <footer class="muted">
+      "After the flood, the lodge goes on the largest dry patch that touches neither bank. "
+      <span class="wide-only">
+        "To play by keys, Tab to the creek, aim with the arrows and throw with Enter."
+      </span>
+    </footer>
     <dialog.ConfirmDialog/>
   </main>
 }

@@ -4,30 +4,42 @@
   border-radius: 14px;
   background: #2e7f8b;
   box-shadow: 0 2px 14px rgb(40 40 10 / 0.25);
+  user-select: none;
+  -webkit-tap-highlight-color: transparent;
 }
 
 canvas { position: absolute; inset: 0; width: 100%; height: 100%; border-radius: inherit }
-#surface { touch-action: none; user-select: none; -webkit-tap-highlight-color: transparent }
+.in-season { touch-action: none }
 .ready { cursor: crosshair }
+
+p { position: absolute; margin: 0; color: white; pointer-events: none }
+
+.invitation {
+  inset: 44% 22% auto;
+  font: italic 600 clamp(1.1rem, 2vw, 1.6rem) / 1.25 var(--font-heading);
+  text-align: center;
+  text-shadow: 0 1px 8px #0d3947;
+}
+
+.legend {
+  inset: 0.6rem 0.6rem auto auto;
+  display: flex;
+  flex-wrap: wrap;
+  justify-content: center;
+  gap: 0 0.9em;
+  padding: 0.3em 0.8em;
+  border-radius: 10px;
+  background: rgb(20 34 28 / 0.8);
+}
+
+.legend span::before { margin-right: 0.35em }
+.fast::before { content: "●"; color: #f05446 }
+.slow::before { content: "●"; color: #ffde46 }
+.banks::before { content: "•••" }
+.needed::before { content: "– –"; font-weight: 900; color: #ff9d7a }
 
 /* On a phone the creek runs down the screen. */
 @media (max-width: 40rem) and (orientation: portrait) {
   .creek { aspect-ratio: 44 / 80; width: min(100%, 38svh); margin-inline: auto }
+  .legend { inset: auto 0.4rem 0.4rem; font-size: 0.75rem }
 }
-
-.legend {
-  position: absolute;
-  inset: 0.6rem 0.6rem auto auto;
-  display: flex;
-  flex-wrap: wrap;
-  gap: 0 1rem;
-  margin: 0 0 0 0.6rem;
-  padding: 0.3rem 0.75rem;
-  border-radius: 10px;
-  background: var(--paper);
-  pointer-events: none;
-}
-
-.legend span::before { content: "● "; color: var(--swatch) }
-.fast { --swatch: #f05446 }
-.slow { --swatch: #f0c828 }

@@ -2,6 +2,7 @@
 import browser
 import ./aiming
 import ./game
+import ./rules/season { mudballs }
 import ./scene/backdrop
 import ./scene/surface
 import ./timelapse
@@ -11,6 +12,7 @@ pub view Scene() {
     <canvas id="ground" aria-hidden="true" on.mount={await backdrop.keep_painted(element)}></canvas>
     <canvas
       id="surface"
+      class.in-season={game.outcome is none}
       class.ready={game.is_ready}
       tabindex="0"
       role="application"
@@ -23,13 +25,25 @@ pub view Scene() {
       on.pointerleave={aiming.cancel()}
       on.keydown={aiming.press_key(event, backdrop.is_upright)}
     ></canvas>
-    if timelapse.snapshot is not none {
-      <p class="legend">"Time-lapse. The dots are the first banks."</p>
-    } else if game.shows_speeds {
-      <p class="legend">
-        <span class="fast">"Fast water lifts silt"</span>
-        <span class="slow">"Slow water drops it"</span>
-      </p>
+    if game.mudballs_left == mudballs {
+      <p class="invitation">"Click or tap the water to lob a mudball"</p>
     }
+    <Legend/>
   </div>
+}
+
+view Legend() {
+  if game.outcome is some(outcome) {
+    <p class="legend">
+      <span class="banks">"The banks on day 1"</span>
+      if timelapse.is_at_end and outcome is :short(_) {
+        <span class="needed">"What a lodge needs"</span>
+      }
+    </p>
+  } else if game.shows_speeds {
+    <p class="legend">
+      <span class="fast">"Fast water lifts silt"</span>
+      <span class="slow">"Slow water drops it"</span>
+    </p>
+  }
 }

@@ -29,7 +29,9 @@ li {
 }
 
 .thrown { scale: 0.35; opacity: 0.45 }
+.area { display: none }
 
-@media (max-width: 40rem) {
-  p { display: flex; align-items: baseline; gap: 0.75rem }
+@media (max-width: 56rem) {
+  p { display: flex; align-items: baseline; gap: 0.75rem; width: 100% }
+  .area { display: inline; margin-left: auto; font-weight: 600; color: var(--foreground) }
 }

@@ -17,6 +17,10 @@ pub view Calendar() {
     <p>
       <strong id="day">{day_name(game.season.day)}</strong>
       <span id="left">"{game.mudballs_left.with_noun("mudball", "mudballs")} left"</span>
+      // On a phone the meter is out of sight, below the creek.
+      <span class="area">
+        "{game.season.island.size} of {game.season.creek.reach.lodge_area} sq ft"
+      </span>
     </p>
     <ol aria-label="Forecast">
       for day in 1..=mudballs {

@@ -1,4 +1,5 @@
 p { margin: 0 }
+small { font: 0.8rem var(--font-sans); letter-spacing: 0 }
 strong { font: 700 2.6rem/1.15 var(--font-heading); font-variant-numeric: lining-nums tabular-nums }
 
 .meter {

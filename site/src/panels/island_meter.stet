@@ -9,7 +9,7 @@ pub view IslandMeter() {
   live percent = min(100, @area * 200 / (@needed * 3))
 
   <section class="card">
-    <h2>"Largest island"</h2>
+    <h2>"Largest island "<small>"at low water"</small></h2>
     <p id="area"><strong>"{@area}"</strong>" of {@needed} sq ft"</p>
     <div class="meter" aria-hidden="true">
       <div class="filled" class.enough={@area >= @needed} style.width="{@percent}%"></div>

@@ -7,7 +7,7 @@ import ./pen { Pen, fill, path_of, raise, stroke }
 import ./relief { Relief }
 
 // The ground as it is now, or as it was in a snapshot.
-pub data Ground { bed: [Grains], mud: [Grains], first_bed: [Grains], level: Int }
+pub data Ground { bed: [Grains], mud: [Grains], turf: [Grains], level: Int }
 
 const deepest_water = "#154a5e"
 
@@ -47,7 +47,7 @@ pub fn paint_land(pen: Pen, ground: Ground) {
   // Mud only shows where the sand on it is thin.
   mud = Relief.of(cell => ground.mud[cell] - (ground.bed[cell] - ground.mud[cell]) / 2)
   paint_layers(pen, mud, muds, ground.level, 0.14)
-  turf = Relief.of(cell => min(ground.mud[cell], ground.first_bed[cell]))
+  turf = Relief.of(cell => ground.turf[cell])
   paint_layers(pen, turf, grasses, ground.level, 0.1)
 }
 

@@ -3,20 +3,23 @@ import browser
 import ../rules/creek { Creek, fast, slow }
 import ../rules/grid { Cell, cell_count, waterline }
 import ../rules/silt { Grains }
-import ./pen { Pen, path_of, stroke }
+import ./pen { Pen, fill, path_of, stroke }
 import ./relief { Relief }
-import ./water { wash }
 
 // Tints the water that lifts silt red, and the water that drops it yellow.
 pub fn paint_speeds(pen: Pen, creek: Creek) {
-  wash(pen, cell => {
-    speed = creek.current.speed(cell)
-    if speed > fast { return [240, 84, 70, opacity(speed - fast)] }
-    [255, 222, 70, if speed < slow { opacity(slow - speed) } else { 0 }]
-  })
+  paint_zone(pen, "240 84 70", cell => creek.current.speed(cell) - fast)
+  paint_zone(pen, "255 222 70", cell => slow - creek.current.speed(cell))
 }
 
-fn opacity(margin: F64) -> u8 { u8((110.0 + 900.0 * margin).to_int_clamped(0, 215)) }
+// Tints the cells whose margin is above 0, and more deeply where it's well above.
+fn paint_zone(pen: Pen, rgb: Str, margin: fn(Cell) -> F64) {
+  thousandths = Relief.of(cell => (1000.0 * margin(cell)).to_int_clamped(-1000, 1000))
+  zone = path_of(thousandths.contours(1))
+  fill(pen, zone, "rgb({rgb} / 0.5)")
+  fill(pen, path_of(thousandths.contours(70)), "rgb({rgb} / 0.45)")
+  stroke(pen, zone, "rgb({rgb})", 0.1)
+}
 
 // Outlines the patch that counts, so that it can be told from any others.
 pub fn outline_island(pen: Pen, bed: [Grains], island: [Cell]) {

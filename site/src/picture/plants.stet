@@ -26,8 +26,8 @@ fn sow(count: Int) -> List<Seed> {
 // How far the seed's turf is above the waterline. It's 0 if the turf is buried or flooded.
 fn turf_height(ground: Ground, seed: Seed) -> Int {
   cell = seed.at.cell()
-  if ground.level <= ground.mud[cell] <= ground.first_bed[cell] {
-    ground.mud[cell] - waterline
+  if ground.turf[cell] >= max(ground.level, ground.mud[cell]) {
+    ground.turf[cell] - waterline
   } else {
     0
   }

@@ -72,18 +72,17 @@ pub fn Streaks.paint(self, pen: Pen, creek: Creek) {
   }
 }
 
-// Paints a color for each cell, blended smoothly into its neighbors'.
-pub fn wash(pen: Pen, color_of: fn(Cell) -> [u8; 4]) {
+// The cloud has a pixel for each cell, and is softened by being stretched over the creek.
+pub fn paint_silt(pen: Pen, creek: Creek) {
   var pixels = List<u8>()
-  for cell in 0..cell_count { pixels.extend(color_of(cell)) }
+  for grains in creek.silt.afloat {
+    pixels.extend([196, 160, 84, u8((7 * grains - 28).clamp(0, 170))])
+  }
+
   sheet = OffscreenCanvas(columns, rows)
   sheet_pen = sheet.get_context("2d", will_read_frequently: true) else return
   sheet_pen.put_image_data(ImageData(Uint8ClampedArray(pixels), columns, rows), 0, 0)
   pen.draw_image(sheet, 0, 0, columns, rows)
-}
-
-pub fn paint_silt(pen: Pen, creek: Creek) {
-  wash(pen, cell => [186, 146, 84, u8((4 * creek.silt.afloat[cell] - 16).clamp(0, 175))])
 }
 
 // Each drop falls in a new place whenever its ring has faded.

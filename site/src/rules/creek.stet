@@ -43,6 +43,8 @@ pub type Creek {
   pub readonly first_bed: List<Grains>,
   // Each cell is sticky mud up to this height, and loose sand above it.
   pub readonly mud: List<Grains>,
+  // What's left of the first bed. Grass that has been washed away doesn't come back.
+  pub readonly turf: List<Grains>,
   rounder: Rounder = Rounder {},
 }
 
@@ -53,10 +55,10 @@ pub fn Creek.new(reach: Reach) -> Creek {
   mud: List<Grains> = first_bed.map(height => if height > waterline - 35 { height } else { 0 })
   var current = Current()
   for _ in 0..120 { current.follow(first_bed, waterline, reach.discharge) }
-  Creek { reach, silt: Silt(first_bed), current, first_bed, mud }
+  Creek { reach, silt: Silt(first_bed), current, turf: first_bed, first_bed, mud }
 }
 
-pub fn Creek.is_grassy(self, cell: Cell) -> Bool { min(@mud[cell], @first_bed[cell]) >= grass_line }
+pub fn Creek.is_grassy(self, cell: Cell) -> Bool { @turf[cell] >= grass_line }
 
 // A mudball flattens into a dome that's five cells across.
 pub fn Creek.splat(edit self, target: Cell) {
@@ -129,7 +131,7 @@ fn Creek.lift_or_drop(edit self, cell: Cell) {
 
     // Water that's already thick with silt takes up less.
     @silt.lift(cell, @rounder.whole(softness * min(speed - needed, 0.6) - 0.03 * load))
-    @wear_mud(cell)
+    @wear_down(cell)
   } else if speed < slow {
     // Silt builds up to just under the surface. Where the water has gone, all of it is stranded.
     room = @water.level - 1 - @silt.bed[cell]
@@ -170,8 +172,11 @@ fn Creek.slump(edit self, a: Cell, b: Cell) {
 
   if slope > limit {
     @silt.slide(high, low, (slope - limit).ceil_div(8))
-    @wear_mud(high)
+    @wear_down(high)
   }
 }
 
-fn Creek.wear_mud(edit self, cell: Cell) { @mud[cell] = min(@mud[cell], @silt.bed[cell]) }
+fn Creek.wear_down(edit self, cell: Cell) {
+  @mud[cell] = min(@mud[cell], @silt.bed[cell])
+  @turf[cell] = min(@turf[cell], @silt.bed[cell])
+}

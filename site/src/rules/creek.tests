@@ -49,3 +49,22 @@ test "the flood never reaches the back of a bank" {
   expect bed[..columns].all(ground => ground >= crest)
   expect bed[cell_count - columns..].all(ground => ground >= crest)
 }
+
+test "mud that's thrown where a bank was washed away doesn't turn into grass" {
+  var creek = Creek(:narrows)
+  grassy = List.filled_by(rows, row => cell_at(38, row)).filter(cell => creek.is_grassy(cell))
+  creek.pass_day(:flood)
+  lost = grassy.first_where(cell => not creek.is_grassy(cell)) else panic("the flood cuts the bank")
+  creek.splat(lost)
+  expect creek.silt.bed[lost] >= grass_line and not creek.is_grassy(lost)
+}
+
+test "a wall of mud across either end leaves the current finite and the banks' backs whole" {
+  column = each(0, 1, 79)
+  var creek = Creek(:bend)
+  for row in 2..42 by 2 { creek.splat(cell_at(column, row)) }
+  creek.pass_day(:flood)
+  expect creek.current.along.all(speed => speed.is_finite())
+  expect creek.turf[..columns] == creek.first_bed[..columns]
+  expect creek.turf[cell_count - columns..] == creek.first_bed[cell_count - columns..]
+}

@@ -21,6 +21,7 @@ pub data Snapshot {
   level: Int,
   bed: List<Grains>,
   mud: List<Grains>,
+  turf: List<Grains>,
   island: List<Cell>,
 }
 
@@ -53,7 +54,7 @@ pub fn Season.new(reach: Reach) -> Season {
 // Only the flood's rise is recorded, since the daily one would make a time-lapse flicker.
 fn snapshot_of(creek: Creek, day: Int, island: [Cell]) -> Frozen<Snapshot> {
   level = if day == flood_day { creek.water.level } else { waterline }
-  Frozen.of(Snapshot { day, level, bed: creek.silt.bed, mud: creek.mud, island })
+  Frozen.of(Snapshot { day, level, bed: creek.silt.bed, mud: creek.mud, turf: creek.turf, island })
 }
 
 pub fn Season.weather(self) -> Weather { weather_on(@day) }

@@ -41,13 +41,18 @@ fn paint_ground(pen: Pen) {
 }
 
 fn paint_snapshot(pen: Pen, snapshot: Snapshot) {
-  first_bed = game.season.creek.first_bed
-  ground = Ground { bed: snapshot.bed, mud: snapshot.mud, first_bed, level: snapshot.level }
+  ground = Ground {
+    bed: snapshot.bed,
+    mud: snapshot.mud,
+    turf: snapshot.turf,
+    level: snapshot.level,
+  }
+
   paint_water(pen, ground)
   paint_land(pen, ground)
   paint_plants(pen, ground)
   if timelapse.is_at_end { outline_island(pen, snapshot.bed, snapshot.island) }
-  outline_first_banks(pen, first_bed)
+  outline_first_banks(pen, game.season.creek.first_bed)
 }
 
 fn paint_today(pen: Pen) {
@@ -55,7 +60,7 @@ fn paint_today(pen: Pen) {
   ground = Ground {
     bed: creek.silt.bed,
     mud: creek.mud,
-    first_bed: creek.first_bed,
+    turf: creek.turf,
     level: creek.water.level,
   }
 
