@@ -4,6 +4,7 @@ import ./records
 import ./rules/grid { Cell }
 import ./rules/reaches { Reach }
 import ./rules/season { Season, mudballs }
+import ./sounds
 
 const ticks_a_second = 50.0
 const flight_seconds = 0.6
@@ -50,7 +51,10 @@ pub fn toggle_hurry() { @is_hurried = not @is_hurried }
 pub fn toggle_speeds() { @shows_speeds = not @shows_speeds }
 
 pub fn fling(target: Cell) {
-  if @flight is none and @season.can_throw(target) { @flight = Flight { target } }
+  if @flight is none and @season.can_throw(target) {
+    @flight = Flight { target }
+    sounds.whoosh()
+  }
 }
 
 // Returns the seconds since the frame before. A hidden tab gets no frames, so the gap is limited.
@@ -75,6 +79,7 @@ fn fly(ball: Flight, seconds: F64) {
     @flight = Flight { ..ball, progress }
   } else {
     @season.throw(ball.target)
+    sounds.plop()
     @flight = none
   }
 }
@@ -86,5 +91,8 @@ fn flow(seconds: F64) {
     @season.flow()
   }
 
-  if @season.phase is :over { records.note(@season.creek.reach, @season.island.size) }
+  if @season.phase is :over {
+    records.note(@season.creek.reach, @season.island.size)
+    sounds.finale(@outcome is some(:built(_)))
+  }
 }

@@ -3,6 +3,7 @@ import icons { Icon }
 import ../advice { describe_spot }
 import ../aiming
 import ../game
+import ../sounds
 
 pub view Toolbar() {
   <div class="row">
@@ -14,6 +15,14 @@ pub view Toolbar() {
     </button>
     <button disabled={not game.is_under_way} on.click={game.ask_to_start(game.season.creek.reach)}>
       <Icon name={icons.rotate_ccw}/>"Start over"
+    </button>
+    <button
+      class="ghost icon"
+      aria-label="Sound"
+      aria-pressed={not sounds.is_muted}
+      on.click={sounds.toggle()}
+    >
+      <Icon name={if sounds.is_muted { icons.volume_x } else { icons.volume_2 }}/>
     </button>
     <p id="spot" class="end muted">
       if aiming.target is some(cell) { {describe_spot(game.season.creek, cell)} }
