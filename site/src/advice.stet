@@ -37,7 +37,7 @@ pub fn advice_for(season: Season) -> Text {
   }
 
   if season.weather() is :rain {
-    return "Rain today. The creek will run high and muddy, and sandbars grow fastest then."
+    return "Rain today. The creek will run high and muddy, and pile the sand higher."
   }
 
   tip_on(season.day)

@@ -1,7 +1,30 @@
-import test_tabs { wait }
-import ./helpers { aim, color_of, open_game, paint_of, text_of, throw }
+import test_tabs { BrowserTab, css, wait }
+import ./helpers { aim, color_of, open_game, paint_of, pixel_of, text_of, throw }
 
 with test_tabs
+
+// Looks across the shore below a lump for the outline's white, or the orange of its dashes.
+fn is_outlined(tab: BrowserTab, column: Int, row: Int) -> Bool {
+  (x, y) = pixel_of(tab, column, row)
+  for down in 0..50 {
+    color = tab.color_at(css("#ground"), x, y + F64(down))
+    if color.b > 245 or color.r > color.b + 140 { return true }
+  }
+
+  false
+}
+
+test "only the largest island is outlined" {
+  set_time_limit(2m)
+  tab = open_game()
+  tab.click("Fast-forward")
+  for (column, row) in [(15, 17), (55, 25), (55, 25)] {
+    throw(tab, column, row)
+    wait(2500ms)
+  }
+
+  expect is_outlined(tab, 55, 25) and not is_outlined(tab, 15, 17)
+}
 
 test "the current's colors agree with the words under the sight" {
   tab = open_game()
@@ -31,6 +54,7 @@ test "the muskrat runs along the bank to follow the sight" {
 }
 
 test "the fourth day's rain darkens the sky and muddies the water" {
+  set_time_limit(2m)
   tab = open_game()
   clear = color_of(tab, 3, 22)
   for _ in 1..=3 {

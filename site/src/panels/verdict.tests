@@ -34,6 +34,12 @@ test "a large enough island gets the lodge, and the way on to the next reach" {
   expect color_of(tab, column_of(site), row_of(site), canvas: "#surface").a == 255
   expect paint_at(tab, column_of(site), row_of(site)) != :water
 
+  // The chart's corners are measured down from its top, as is the line for what a lodge needs.
+  goal = tab.attribute(css(".track line"), "y1")?.to_int() else panic("the chart has a line")
+  corners = tab.attribute(css(".track polygon"), "points") else ""
+  expect corners.starts_with("0,{goal + 240} ") and corners.contains(" 98,{goal + 240 - area} ")
+  expect corners.contains(" 40,{goal + 240 - expected.snapshots[40].island.size} ")
+
   throw(tab, 5, 22)
   wait(1s)
   expect tab.texts(css("#ledger dd"))[2] == "25,000"
@@ -57,6 +63,10 @@ test "an island that's too small gets no lodge, and the shortfall is shown" {
   wait(14s)
   expect text_of(tab, "#verdict h2") == "No lodge: {240 - area} sq ft short"
   expect text_of(tab, "#verdict p") == "An island of {area} sq ft was left, and a lodge needs 240."
+
+  // The meter's whole length stands for one and a half lodges.
+  share = tab.bounding_box(css(".filled")).width / tab.bounding_box(css(".meter")).width
+  expect share.is_near(F64(area) / 360.0, 0.01)
 
   // The oval of what was needed is a faint wash over the island.
   expect 0 < color_of(tab, 32, 22, canvas: "#surface").a < 100

@@ -2,7 +2,7 @@
 import browser
 import random
 import ../rules/creek { Creek }
-import ../rules/grid { Cell, cell_count, columns, rows }
+import ../rules/grid { columns, rows }
 import ./pen { Pen, add_circle, add_line, fill, stroke }
 import ./point { Point }
 
@@ -82,7 +82,9 @@ pub fn paint_silt(pen: Pen, creek: Creek) {
   sheet = OffscreenCanvas(columns, rows)
   sheet_pen = sheet.get_context("2d", will_read_frequently: true) else return
   sheet_pen.put_image_data(ImageData(Uint8ClampedArray(pixels), columns, rows), 0, 0)
-  pen.draw_image(sheet, 0, 0, columns, rows)
+
+  // The first column has just passed its silt on, and would show as a clear stripe.
+  pen.draw_image(sheet, -1, 0, columns + 1, rows)
 }
 
 // Each drop falls in a new place whenever its ring has faded.

@@ -1,8 +1,6 @@
 // What the water does to the ground: it lifts silt, carries it, drops it and undercuts the banks.
 import ./current { Current }
-import ./grid {
-  Cell, cell_at, cell_count, column_of, columns, nearest_cell, row_of, rows, waterline,
-}
+import ./grid { Cell, cell_at, column_of, columns, nearest_cell, row_of, rows, waterline }
 import ./reaches { Reach }
 import ./silt { Grains, Silt }
 import ./weather { Water }

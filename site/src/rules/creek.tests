@@ -1,3 +1,4 @@
+import ./grid { cell_count }
 import ./weather { Weather, weather_on }
 
 fn Creek.pass_day(edit self, weather: Weather) {

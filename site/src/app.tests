@@ -1,0 +1,25 @@
+import test_tabs { css }
+import ./helpers { open_game, text_of, throw }
+
+with test_tabs
+
+test "the first screen says what to do, until it has been done" {
+  tab = open_game()
+  expect text_of(tab, ".invitation") == "Click or tap the water to lob a mudball"
+  expect text_of(tab, "#advice").starts_with("Start far from both banks")
+  throw(tab, 20, 22)
+  expect tab.count(css(".invitation")) == 0
+}
+
+test "the page fits narrow windows" {
+  tab = open_game()
+  for width in [320, 700, 920] {
+    tab.resize(width, 700)
+    expect not tab.overflows_horizontally(css("html"))
+  }
+}
+
+test "pressing things at random breaks nothing" {
+  set_time_limit(5m)
+  open_game().run_random_steps(40)
+}
