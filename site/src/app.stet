@@ -1,4 +1,5 @@
 import widgets/dialog
+import widgets/tooltips
 import ./advice { advice_for }
 import ./game
 import ./panels/calendar { Calendar }
@@ -39,5 +40,6 @@ view Page() {
       </span>
     </footer>
     <dialog.ConfirmDialog/>
+    <tooltips.Tooltips/>
   </main>
 }

@@ -24,7 +24,7 @@ pub view Calendar() {
     </p>
     <ol aria-label="Forecast">
       for day in 1..=mudballs {
-        <li class.today={day == game.season.day} title="Day {day}: {weather_on(day).name}">
+        <li class.today={day == game.season.day} data-tip="Day {day}: {weather_on(day).name}">
           if weather_on(day) is :rain { <Icon class="rain" name={icons.cloud_rain}/> }
           <span class="ball" class.thrown={day <= @thrown}></span>
         </li>

@@ -8,7 +8,7 @@ test "the calendar counts off the days and the mudballs, and forecasts the rain"
   throw(tab, 30, 22)
   wait(4s)
   expect text_of(tab, "#day") == "Day 2" and tab.count(css(".ball:not(.thrown)")) == 19
-  expect tab.attribute(css(".today"), "title") == "Day 2: fair"
+  expect tab.attribute(css(".today"), "data-tip") == "Day 2: fair"
 }
 
 test "fast-forward shortens the day" with test_tabs {

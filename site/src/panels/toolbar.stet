@@ -19,6 +19,7 @@ pub view Toolbar() {
     <button
       class="ghost icon"
       aria-label="Sound"
+      data-tip="Turn the sound on or off"
       aria-pressed={not sounds.is_muted}
       on.click={sounds.toggle()}
     >
