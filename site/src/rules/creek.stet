@@ -1,8 +1,10 @@
 // What the water does to the ground: it lifts silt, carries it, drops it and undercuts the banks.
 import ./current { Current }
-import ./grid { Cell, cell_at, column_of, columns, nearest_cell, row_of, rows, waterline }
+import ./grid {
+  Cell, are_beside, cell_at, column_of, columns, nearest_cell, row_of, rows, waterline,
+}
 import ./reaches { Reach }
-import ./silt { Grains, Silt }
+import ./silt { Grains, Silt, sand_slope }
 import ./weather { Water }
 
 pub const mudball_grains = 1250
@@ -15,8 +17,7 @@ const fast_for_mud = 0.58
 // The share of a cell's floating silt that strays to each side in a tick. It's how a wake is fed.
 const straying = 0.075
 
-// The steepest that ground can stand, in grains from one cell to the next.
-const sand_slope = 17
+// The steepest that mud can stand, in grains from one cell to the next.
 const mud_slope = 40
 const undercut_slope = 22
 
@@ -152,11 +153,15 @@ fn Creek.drift(edit self, cell: Cell) {
 }
 
 fn Creek.carry(edit self, from: Cell, to: Cell, amount: F64) {
+  proved require are_beside(from, to) and to % columns >= from % columns
+
   if @silt.bed[to] < @water.level { @silt.carry(from, to, @rounder.whole(amount)) }
 }
 
 // Ground that's too steep slides down. Fast water at the foot of a mud bank undercuts it.
 fn Creek.slump(edit self, a: Cell, b: Cell) {
+  proved require are_beside(a, b)
+
   slope = (@silt.bed[a] - @silt.bed[b]).abs()
   if slope <= sand_slope { return }
   (high, low) = if @silt.bed[a] > @silt.bed[b] { (a, b) } else { (b, a) }

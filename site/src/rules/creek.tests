@@ -69,3 +69,33 @@ test "a wall of mud across either end leaves the current finite and the banks' b
   expect creek.turf[..columns] == creek.first_bed[..columns]
   expect creek.turf[cell_count - columns..] == creek.first_bed[cell_count - columns..]
 }
+
+// A level, sandy channel that's 30 deep. At a strength of 1, its water goes at 0.39 everywhere.
+fn flume() -> Creek {
+  bed: List<Grains> = List.filled(cell_count, waterline - 30)
+  Creek {
+    reach: :pool,
+    silt: Silt(bed),
+    first_bed: bed,
+    turf: bed,
+    mud: List.filled(cell_count, 0),
+  }
+}
+
+fn Creek.afloat_in(self, column: Int) -> Int {
+  List.filled_by(rows, row => @silt.afloat[cell_at(column, row)]).sum()
+}
+
+test "a cloud of silt keeps pace with steady water, and no grain gains two columns in a tick" {
+  var creek = flume()
+  creek.silt.wash_in(cell_at(0, 22), 100_000)
+  for tick in 1..=10 {
+    creek.tick(Water { muddiness: 0.0 })
+    cloud = List.filled_by(columns, column => creek.afloat_in(column))
+    expect cloud.sum() == 100_000 and cloud.find_last_where(grains => grains > 0) == tick
+    middle = F64(List.filled_by(columns, column => column * cloud[column]).sum()) / 100_000.0
+
+    // A grain that strays toward the near bank has another chance to move on in the same tick.
+    expect middle.is_near(F64(tick) * 520.0 / (44.0 * 30.0) / (1.0 - straying), 0.01)
+  }
+}

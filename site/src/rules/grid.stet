@@ -14,6 +14,11 @@ pub fn cell_at(column: Int, row: Int) -> Cell { row * columns + column }
 pub fn column_of(cell: Cell) -> Int { cell % columns }
 pub fn row_of(cell: Cell) -> Int { cell / columns }
 
+// Whether two cells share a side. The end of one row isn't beside the start of the next.
+pub spec fn are_beside(a: Int, b: Int) -> Bool {
+  (a % columns - b % columns).abs() + (a / columns - b / columns).abs() == 1
+}
+
 // Returns the cell at this place, or the closest one if the place is off the grid.
 pub fn nearest_cell(column: Int, row: Int) -> Cell {
   cell_at(column.clamp(0, columns - 1), row.clamp(0, rows - 1))

@@ -1,8 +1,11 @@
 // Every grain of silt in the creek. Other files can only move grains through the methods here, so
 // however the water behaves, it can't make a grain or lose one.
-import ./grid { Cell, cell_count, column_of, columns }
+import ./grid { Cell, are_beside, cell_count, column_of, columns }
 
 pub type Grains = Int where it >= 0
+
+// The steepest that sand can stand, in grains from one cell to the next.
+pub const sand_slope = 17
 
 pub type Silt {
   // The grains that lie in each cell, which is also the height of its ground.
@@ -17,6 +20,10 @@ pub type Silt {
   claim @bed.size == cell_count and @afloat.size == cell_count
   // All that enters remains, or has left downstream.
   claim @at_start + @thrown + @washed_in == @bed.sum() + @afloat.sum() + @washed_out
+  // The books can't be balanced by rewriting the past.
+  claim every method {
+    @at_start == old @at_start and @washed_in >= old @washed_in and @washed_out >= old @washed_out
+  }
 
 pub fn Silt.new(take bed: List<Grains>) -> Silt {
   require bed.size == cell_count
@@ -59,12 +66,19 @@ pub fn Silt.settle(edit self, cell: Cell, wanted: Grains) {
 }
 
 pub fn Silt.carry(edit self, from: Cell, to: Cell, wanted: Grains) {
+  // Floating silt only goes to the next cell, and never upstream.
+  proved require are_beside(from, to) and to % columns >= from % columns
+
   grains = min(wanted, @afloat[from])
   @afloat[from] -= grains
   @afloat[to] += grains
 }
 
 pub fn Silt.slide(edit self, from: Cell, to: Cell, wanted: Grains) {
+  // Only steep ground slides. It goes to the next cell, and never leaves that the higher one.
+  proved require are_beside(from, to) and @bed[from] - @bed[to] > sand_slope
+  proved require @bed[from] - wanted >= @bed[to] + wanted
+
   grains = min(wanted, @bed[from])
   @bed[from] -= grains
   @bed[to] += grains

@@ -1,7 +1,7 @@
 test "a grain can be followed from the top of the creek to the bottom" {
   var silt = Silt(List.filled(cell_count, 2))
   silt.wash_in(0, 10)
-  silt.carry(0, 79, 7)
+  for cell in 0..79 { silt.carry(cell, cell + 1, 7) }
   silt.settle(79, 3)
   silt.wash_out(79, 1)
   silt.heap(5, 40)
