@@ -1,7 +1,7 @@
 // What the water does to the ground: it lifts silt, carries it, drops it and undercuts the banks.
 import ./current { Current }
 import ./grid {
-  Cell, are_beside, cell_at, column_of, columns, nearest_cell, row_of, rows, waterline,
+  Cell, are_beside, cell_at, cell_count, column_of, columns, nearest_cell, row_of, rows, waterline,
 }
 import ./reaches { Reach }
 import ./silt { Grains, Silt, sand_slope }
@@ -46,6 +46,7 @@ pub type Creek {
   pub readonly turf: List<Grains>,
   rounder: Rounder = Rounder {},
 }
+  claim every method except [tick] { identical(@current, old @current) }
 
 pub fn Creek.new(reach: Reach) -> Creek {
   claim result.silt.thrown == 0
@@ -75,8 +76,26 @@ pub fn Creek.splat(edit self, target: Cell) {
   }
 }
 
+// Slides apart, ground has only been lost under fast water, and only been gained under slow water.
+spec fn follows_the_current(before: Silt, after: Silt, current: Current) -> Bool {
+  every cell in 0..cell_count {
+    suits_speed(after.bed_but_for_slides(cell) - before.bed_but_for_slides(cell), current, cell)
+  }
+}
+
+spec fn suits_speed(gain: Int, current: Current, cell: Cell) -> Bool {
+  if gain < 0 { current.speed(cell) > fast } else if gain > 0 { current.speed(cell) < slow }
+}
+
+spec fn has_only_slid(before: Silt, after: Silt) -> Bool {
+  every cell in 0..cell_count {
+    after.bed_but_for_slides(cell) == before.bed_but_for_slides(cell)
+  }
+}
+
 pub fn Creek.tick(edit self, water: Water) {
   claim @silt.thrown == old @silt.thrown and @silt.at_start == old @silt.at_start
+  claim follows_the_current(old @silt, @silt, @current)
 
   @water = water
   @current.trail_wakes(cell => obstacle(@silt.bed[cell], @mud[cell], @first_bed[cell], water.level))
@@ -86,7 +105,11 @@ pub fn Creek.tick(edit self, water: Water) {
   // Going upstream keeps a grain from being carried along twice. The backs of the banks are left
   // out, since roots hold them.
   for column in reverse 0..columns {
+    invariant follows_the_current(old @silt, @silt, @current)
+
     for row in 1..rows - 1 {
+      invariant follows_the_current(old @silt, @silt, @current)
+
       cell = cell_at(column, row)
       @lift_or_drop(cell)
       if @silt.afloat[cell] > 0 { @drift(cell) }
@@ -109,6 +132,8 @@ fn fraction(height: Int) -> F64 { F64(height.clamp(0, 50)) / 50.0 }
 
 // Muddy water comes in from upstream, most of it where the creek is deep and quick.
 fn Creek.feed(edit self) {
+  claim has_only_slid(old @silt, @silt)
+
   for row in 1..rows - 1 {
     cell = cell_at(0, row)
     inflow = @current.along[cell] * fraction(@water.level - @silt.bed[cell] - 10)
@@ -122,6 +147,7 @@ fn Creek.lift_or_drop(edit self, cell: Cell) {
   // Only fast water lifts silt, and only slow water drops it.
   claim if @silt.bed[cell] < old @silt.bed[cell] { @current.speed(cell) > fast }
   claim if @silt.bed[cell] > old @silt.bed[cell] { @current.speed(cell) < slow }
+  claim follows_the_current(old @silt, @silt, @current)
 
   speed = @current.speed(cell)
   load = F64(@silt.afloat[cell])
@@ -140,6 +166,8 @@ fn Creek.lift_or_drop(edit self, cell: Cell) {
 }
 
 fn Creek.drift(edit self, cell: Cell) {
+  claim has_only_slid(old @silt, @silt)
+
   along = max(@current.along[cell], 0.0)
   across = @current.across[cell]
   load = F64(@silt.afloat[cell]) / max(1.0, along + across.abs() + 2.0 * straying)
@@ -161,6 +189,7 @@ fn Creek.carry(edit self, from: Cell, to: Cell, amount: F64) {
 // Ground that's too steep slides down. Fast water at the foot of a mud bank undercuts it.
 fn Creek.slump(edit self, a: Cell, b: Cell) {
   proved require are_beside(a, b)
+  claim has_only_slid(old @silt, @silt)
 
   slope = (@silt.bed[a] - @silt.bed[b]).abs()
   if slope <= sand_slope { return }

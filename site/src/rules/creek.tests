@@ -99,3 +99,19 @@ test "a cloud of silt keeps pace with steady water, and no grain gains two colum
     expect middle.is_near(F64(tick) * 520.0 / (44.0 * 30.0) / (1.0 - straying), 0.01)
   }
 }
+
+// Runs muddy water down the flume at this speed, and returns the least and most that a cell gained.
+fn gains_at(speed: F64) -> (Int?, Int?) {
+  var creek = flume()
+  for row in 1..rows - 1 { creek.silt.wash_in(cell_at(0, row), 400) }
+  creek.tick(Water { strength: speed * 44.0 * 30.0 / 520.0 })
+  gains = creek.silt.bed.map(height => height - (waterline - 30))
+  (gains.min(), gains.max())
+}
+
+// The claims would be just as true of water that did nothing.
+test "slow water does drop silt, fast water does lift it, and steady water does neither" {
+  expect gains_at(0.26) == (0, 2)
+  expect gains_at(0.28) == (0, 0) and gains_at(0.52) == (0, 0)
+  expect gains_at(0.54) == (-1, 0)
+}

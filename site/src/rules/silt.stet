@@ -7,6 +7,15 @@ pub type Grains = Int where it >= 0
 // The steepest that sand can stand, in grains from one cell to the next.
 pub const sand_slope = 17
 
+// A count for each cell, which only proofs keep.
+spec data Tally { grains: List<Int> }
+
+spec fn Tally.plus(self, cell: Cell, grains: Int) -> Tally {
+  require @grains.size == cell_count
+
+  Tally { grains: @grains.with_item_at(cell, @grains[cell] + grains) }
+}
+
 pub type Silt {
   // The grains that lie in each cell, which is also the height of its ground.
   pub readonly bed: List<Grains>,
@@ -16,8 +25,11 @@ pub type Silt {
   pub readonly thrown: Int = 0,
   pub readonly washed_in: Int = 0,
   pub readonly washed_out: Int = 0,
+  // What has slid into each cell, less what has slid out of it.
+  slid: ProofOnly<Tally> = proof_only(Tally { grains: range_list(0, cell_count).map(_ => 0) }),
 }
-  claim @bed.size == cell_count and @afloat.size == cell_count
+  claim @bed.size == cell_count and @afloat.size == cell_count and @slid.grains.size == cell_count
+  claim every method except [slide] { @slid == old @slid }
   // All that enters remains, or has left downstream.
   claim @at_start + @thrown + @washed_in == @bed.sum() + @afloat.sum() + @washed_out
   // The books can't be balanced by rewriting the past.
@@ -30,6 +42,9 @@ pub fn Silt.new(take bed: List<Grains>) -> Silt {
 
   Silt { at_start: bed.sum(), bed, afloat: List.filled(cell_count, 0) }
 }
+
+// The height of a cell's ground, leaving out all that has slid in or out.
+pub spec fn Silt.bed_but_for_slides(self, cell: Cell) -> Int { @bed[cell] - @slid.grains[cell] }
 
 // Adds thrown mud to the ground.
 pub fn Silt.heap(edit self, cell: Cell, grains: Grains) {
@@ -82,4 +97,5 @@ pub fn Silt.slide(edit self, from: Cell, to: Cell, wanted: Grains) {
   grains = min(wanted, @bed[from])
   @bed[from] -= grains
   @bed[to] += grains
+  @slid = proof_only(@slid.plus(from, -grains).plus(to, grains))
 }
