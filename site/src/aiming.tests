@@ -12,6 +12,14 @@ test "a mudball lands where it's aimed" {
   expect text_of(tab, "#left") == "19 mudballs left"
 }
 
+test "a throw is taken at the very top of the creek, and at the very bottom" {
+  column = each(0, 79)
+  tab = open_game()
+  throw(tab, column, 22)
+  wait(1500ms)
+  expect paint_at(tab, column, 22) == :mud and text_of(tab, "#left") == "19 mudballs left"
+}
+
 test "clicks are ignored while a mudball flies and while the day runs" {
   tab = open_game()
   throw(tab, 30, 18)

@@ -42,14 +42,23 @@ pub type Creek {
   pub readonly first_bed: List<Grains>,
   // Each cell is sticky mud up to this height, and loose sand above it.
   pub readonly mud: List<Grains>,
-  // What's left of the first bed. Grass that has been washed away doesn't come back.
+  // What's left of the first bed.
   pub readonly turf: List<Grains>,
   rounder: Rounder = Rounder {},
 }
+  claim @first_bed.size == cell_count and @turf.size == cell_count
+  // Turf is never above the ground, so there's no grass in open water.
+  claim every cell in 0..cell_count { @turf[cell] <= min(@silt.bed[cell], @first_bed[cell]) }
+  // Grass that has been washed away doesn't come back.
+  claim every method {
+    every cell in 0..cell_count { @turf[cell] <= (old @turf)[cell] }
+  }
+  claim every method { @reach == old @reach and @first_bed == old @first_bed }
   claim every method except [tick] { identical(@current, old @current) }
 
 pub fn Creek.new(reach: Reach) -> Creek {
-  claim result.silt.thrown == 0
+  claim result.silt.thrown == 0 and result.silt.at_start == result.first_bed.sum()
+  claim result.silt.bed == result.first_bed and result.turf == result.first_bed
 
   first_bed = reach.first_bed()
   mud: List<Grains> = first_bed.map(height => if height > waterline - 35 { height } else { 0 })
@@ -60,10 +69,26 @@ pub fn Creek.new(reach: Reach) -> Creek {
 
 pub fn Creek.is_grassy(self, cell: Cell) -> Bool { @turf[cell] >= grass_line }
 
+// The target has risen by a dome's height, and nothing has changed more than two cells from it.
+pub spec fn has_landed_at(target: Cell, before: Silt, after: Silt) -> Bool {
+  after.bed[target] >= before.bed[target] + 90 and every cell in 0..cell_count {
+    if is_within_two(cell, target) {
+      after.bed[cell] >= before.bed[cell]
+    } else {
+      after.bed[cell] == before.bed[cell]
+    }
+  }
+}
+
+spec fn is_within_two(a: Int, b: Int) -> Bool {
+  (a % columns - b % columns).abs() <= 2 and (a / columns - b / columns).abs() <= 2
+}
+
 // A mudball flattens into a dome that's five cells across.
 pub fn Creek.splat(edit self, target: Cell) {
   claim @silt.thrown == old @silt.thrown + mudball_grains
   claim @silt.bed.sum() == old @silt.bed.sum() + mudball_grains
+  claim has_landed_at(target, old @silt, @silt)
 
   for part in 0..25 {
     (right, down) = (part % 5 - 2, part / 5 - 2)
@@ -156,7 +181,7 @@ fn Creek.lift_or_drop(edit self, cell: Cell) {
 
     // Water that's already thick with silt takes up less.
     @silt.lift(cell, @rounder.whole(softness * min(speed - needed, 0.6) - 0.03 * load))
-    @wear_down(cell)
+    wear_down(edit @mud[cell], edit @turf[cell], @silt.bed[cell])
   } else if speed < slow {
     // Silt builds up to just under the surface. Where the water has gone, all of it is stranded.
     room = @water.level - 1 - @silt.bed[cell]
@@ -204,11 +229,11 @@ fn Creek.slump(edit self, a: Cell, b: Cell) {
 
   if slope > limit {
     @silt.slide(high, low, (slope - limit).ceil_div(8))
-    @wear_down(high)
+    wear_down(edit @mud[high], edit @turf[high], @silt.bed[high])
   }
 }
 
-fn Creek.wear_down(edit self, cell: Cell) {
-  @mud[cell] = min(@mud[cell], @silt.bed[cell])
-  @turf[cell] = min(@turf[cell], @silt.bed[cell])
+fn wear_down(edit mud: Grains, edit turf: Grains, ground: Grains) {
+  mud = min(mud, ground)
+  turf = min(turf, ground)
 }

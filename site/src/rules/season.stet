@@ -1,5 +1,5 @@
 // A season is twenty days, each begun by a mudball, and then the flood.
-import ./creek { Creek, mudball_grains }
+import ./creek { Creek, grass_line, has_landed_at, mudball_grains }
 import ./grid { Cell, waterline }
 import ./islands { largest_island }
 import ./lodge { Outcome, outcome_for }
@@ -62,12 +62,20 @@ pub fn Season.mudballs_left(self) -> Int { mudballs - @throws.size }
 
 // Mud on the grass would be wasted, so that throw is refused.
 pub fn Season.can_throw(self, target: Cell) -> Bool {
+  claim result == (@phase is :aiming and @creek.turf[target] < grass_line)
+
+  // Each morning, a throw at open water is taken, as is one wherever the creek first ran.
+  claim if @phase is :aiming and @creek.silt.bed[target] < waterline { result }
+  claim if @phase is :aiming and @creek.first_bed[target] < waterline { result }
+
   @phase is :aiming and not @creek.is_grassy(target)
 }
 
 pub fn Season.throw(edit self, target: Cell) {
   claim if old @can_throw(target) {
     @throws == old @throws + [target]
+      and @phase is :flowing
+      and has_landed_at(target, old @creek.silt, @creek.silt)
   } else {
     identical(self, old self)
   }

@@ -1,4 +1,4 @@
-import ./grid { cell_at }
+import ./grid { cell_at, cell_count }
 
 fn Season.play(edit self, target: Cell) {
   @throw(target)
@@ -31,6 +31,13 @@ test "a throw at the grass costs nothing, and the water waits" {
   season.throw(cell_at(20, 1))
   season.flow()
   expect (season.phase, season.mudballs_left(), season.creek.silt.washed_in) == (:aiming, 20, 0)
+}
+
+test "on the first morning, every cell takes a throw but those of the meadow" {
+  season = Season(Reach.all[each(0..3)])
+  for cell in 0..cell_count {
+    expect season.can_throw(cell) == (season.creek.silt.bed[cell] < 134)
+  }
 }
 
 test "every reach can be won" {
