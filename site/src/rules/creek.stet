@@ -34,6 +34,9 @@ fn Rounder.whole(edit self, amount: F64) -> Grains {
   (amount + @nudge).to_int_clamped(0, 1_000_000)
 }
 
+// How a tick left the creek.
+pub data Stage { water: Water }
+
 pub type Creek {
   pub readonly reach: Reach,
   pub readonly silt: Silt,
@@ -45,6 +48,8 @@ pub type Creek {
   // What's left of the first bed.
   pub readonly turf: List<Grains>,
   rounder: Rounder = Rounder {},
+  // The creek at the start, and after each tick since. Only proofs keep this.
+  pub readonly history: ProofOnly<List<Stage>>,
 }
   claim @first_bed.size == cell_count and @turf.size == cell_count
   // Turf is never above the ground, so there's no grass in open water.
@@ -54,7 +59,11 @@ pub type Creek {
     every cell in 0..cell_count { @turf[cell] <= (old @turf)[cell] }
   }
   claim every method { @reach == old @reach and @first_bed == old @first_bed }
-  claim every method except [tick] { identical(@current, old @current) }
+  claim every method except [tick] {
+    identical(@current, old @current)
+      and identical(@water, old @water)
+      and identical(@history, old @history)
+  }
 
 pub fn Creek.new(reach: Reach) -> Creek {
   claim result.silt.thrown == 0 and result.silt.at_start == result.first_bed.sum()
@@ -64,8 +73,18 @@ pub fn Creek.new(reach: Reach) -> Creek {
   mud: List<Grains> = first_bed.map(height => if height > waterline - 35 { height } else { 0 })
   var current = Current()
   for _ in 0..120 { current.follow(first_bed, waterline, reach.discharge) }
-  Creek { reach, silt: Silt(first_bed), current, turf: first_bed, first_bed, mud }
+  Creek {
+    reach,
+    silt: Silt(first_bed),
+    current,
+    turf: first_bed,
+    first_bed,
+    mud,
+    history: proof_only([Stage { water: Water {} }]),
+  }
 }
+
+pub spec fn Creek.stage(self) -> Stage { Stage { water: @water } }
 
 pub fn Creek.is_grassy(self, cell: Cell) -> Bool { @turf[cell] >= grass_line }
 
@@ -121,6 +140,7 @@ spec fn has_only_slid(before: Silt, after: Silt) -> Bool {
 pub fn Creek.tick(edit self, water: Water) {
   claim @silt.thrown == old @silt.thrown and @silt.at_start == old @silt.at_start
   claim follows_the_current(old @silt, @silt, @current)
+  claim identical(@water, water) and identical(@history, old @history + [@stage()])
 
   @water = water
   @current.trail_wakes(cell => obstacle(@silt.bed[cell], @mud[cell], @first_bed[cell], water.level))
@@ -142,6 +162,8 @@ pub fn Creek.tick(edit self, water: Water) {
       if row > 1 { @slump(cell, cell - columns) }
     }
   }
+
+  @history = proof_only(@history + [@stage()])
 }
 
 // How strong a wake a cell starts. Thrown mud is blunt, and stops the water more than sand does.

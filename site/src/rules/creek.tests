@@ -79,6 +79,7 @@ fn flume() -> Creek {
     first_bed: bed,
     turf: bed,
     mud: List.filled(cell_count, 0),
+    history: proof_only([]),
   }
 }
 

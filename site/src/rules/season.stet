@@ -1,5 +1,5 @@
 // A season is twenty days, each begun by a mudball, and then the flood.
-import ./creek { Creek, grass_line, has_landed_at, mudball_grains }
+import ./creek { Creek, Stage, grass_line, has_landed_at, mudball_grains }
 import ./grid { Cell, waterline }
 import ./islands { largest_island }
 import ./lodge { Outcome, outcome_for }
@@ -44,6 +44,40 @@ pub type Season {
   claim @creek.silt.thrown == @throws.size * mudball_grains
   // Whenever the water is at rest, the island is that of the ground as it stands.
   claim @phase is :flowing or @island == largest_island(@creek.silt.bed)
+  // The creek has run every tick of every day so far, in order and in that day's weather.
+  claim 0 <= @tick < weather_on(@day).ticks
+  claim @creek.history.size
+    == 1 + ticks_before(if @phase is :over { @day + 1 } else { @day }) + @tick
+  claim follows_the_forecast(@creek.history)
+  // It only rests between days, when the water has fallen.
+  claim @phase is :flowing or (@tick == 0 and @creek.water.level == waterline)
+
+// A fair day has 120 ticks, a rainy one has 30 more, and the flood has 300 more.
+spec fn ticks_before(day: Int) -> Int {
+  rainy_days = [4, 9, 13, 17].count(rainy => rainy < day)
+  120 * (day - 1) + 30 * rainy_days + if day > 21 { 300 } else { 0 }
+}
+
+spec fn follows_the_forecast(history: [Stage]) -> Bool {
+  every day in 1..=flood_day {
+    every at in 0..history.size {
+      if ticks_before(day) < at <= ticks_before(day + 1) {
+        identical(history[at].water, weather_on(day).water_at(at - ticks_before(day)))
+      }
+    }
+  }
+}
+
+// The latest 420 ticks are the whole flood, which has crested and fallen again.
+spec fn ends_with_the_flood(history: [Stage]) -> Bool {
+  start = history.size - 1 - 420
+  start >= 0
+    and history[start + 210].water.level == waterline + 40
+    and history[start + 420].water.level == waterline
+    and every tick in 1..=420 {
+      identical(history[start + tick].water, Weather.flood.water_at(tick))
+    }
+}
 
 pub fn Season.new(reach: Reach) -> Season {
   creek = Creek(reach)
@@ -88,6 +122,13 @@ pub fn Season.throw(edit self, target: Cell) {
 
 // Runs the water for one tick.
 pub fn Season.flow(edit self) {
+  // Each call moves the day on, and a day has only so many ticks, so every day ends.
+  claim if old @phase is :flowing {
+    identical(@creek.history, old @creek.history + [@creek.stage()])
+  } else {
+    identical(self, old self)
+  }
+
   if @phase is not :flowing { return }
   weather = @weather()
   @tick += 1
@@ -112,6 +153,12 @@ pub fn Season.outcome(self) -> Outcome? {
     result == outcome_for(largest_island(@creek.silt.bed), @creek.reach.lodge_area)
   } else {
     result is none
+  }
+
+  // The island is never judged with a mudball in hand, or before the flood has come and gone.
+  claim if result is not none { @throws.size == 20 and @creek.silt.thrown == 20 * 1250 }
+  claim if result is not none {
+    ends_with_the_flood(@creek.history) and @creek.water.level == waterline
   }
 
   if @phase is :over { outcome_for(@island, @creek.reach.lodge_area) } else { none }

@@ -60,3 +60,22 @@ test "one tall heap isn't enough, and the flood wears it down" {
   expect season.outcome() == :short(240 - season.island.size)
   expect season.snapshots[84].day == 20 and season.snapshots[84].island.size > season.island.size
 }
+
+test "the island is judged only after 420 ticks of flood, which rises 40 grains and falls again" {
+  set_time_limit(120s)
+  var season = Season(:pool)
+  for turn in 0..19 { season.play(arrowheads(turn)) }
+  season.throw(arrowheads(19))
+  for _ in 0..120 { season.flow() }
+
+  var levels = List<Int>()
+  for _ in 0..420 {
+    expect season.day == 21 and season.outcome() is none and not season.can_throw(cell_at(5, 22))
+    season.flow()
+    levels.push(season.creek.water.level)
+  }
+
+  expect season.outcome() is not none
+  expect (levels[0], levels[104], levels[209], levels[314], levels[419])
+    == (120, 150, 160, 150, 120)
+}

@@ -20,6 +20,10 @@ pub table weather_on(day: Int) -> Weather {
 }
 
 pub fn Weather.water_at(self, tick: Int) -> Water {
+  // The water has always fallen by the end of the day, and the flood crests 40 grains above that.
+  claim if tick == @ticks { result.level == waterline }
+  claim if self is :flood and tick == 210 { result.level == waterline + 40 }
+
   progress = F64(tick) / F64(@ticks)
   swell = 4.0 * progress * (1.0 - progress)
   Water {
