@@ -35,7 +35,7 @@ fn Rounder.whole(edit self, amount: F64) -> Grains {
 }
 
 // How a tick left the creek.
-pub data Stage { water: Water }
+pub data Stage { water: Water, bed: List<Grains>, mud: List<Grains>, turf: List<Grains> }
 
 pub type Creek {
   pub readonly reach: Reach,
@@ -80,11 +80,13 @@ pub fn Creek.new(reach: Reach) -> Creek {
     turf: first_bed,
     first_bed,
     mud,
-    history: proof_only([Stage { water: Water {} }]),
+    history: proof_only([Stage { water: Water {}, bed: first_bed, mud, turf: first_bed }]),
   }
 }
 
-pub spec fn Creek.stage(self) -> Stage { Stage { water: @water } }
+pub spec fn Creek.stage(self) -> Stage {
+  Stage { water: @water, bed: @silt.bed, mud: @mud, turf: @turf }
+}
 
 pub fn Creek.is_grassy(self, cell: Cell) -> Bool { @turf[cell] >= grass_line }
 

@@ -1,6 +1,6 @@
 // A season is twenty days, each begun by a mudball, and then the flood.
 import ./creek { Creek, Stage, grass_line, has_landed_at, mudball_grains }
-import ./grid { Cell, waterline }
+import ./grid { Cell, cell_count, waterline }
 import ./islands { largest_island }
 import ./lodge { Outcome, outcome_for }
 import ./reaches { Reach }
@@ -51,6 +51,20 @@ pub type Season {
   claim follows_the_forecast(@creek.history)
   // It only rests between days, when the water has fallen.
   claim @phase is :flowing or (@tick == 0 and @creek.water.level == waterline)
+  // The time-lapse has the start and every 30th tick since, in order, and nothing else.
+  claim @snapshots.size == 1 + (@creek.history.size - 1) / 30
+  claim every frame, snapshot in @snapshots { shows(snapshot, @creek.history, 30 * frame) }
+  // It runs from the first ground to the ground as it stands, and ends with the island that counts.
+  claim @snapshots[0].bed == @creek.first_bed
+  claim @phase is :flowing
+    or @snapshots.last() is some(last) and last.bed == @creek.silt.bed and last.island == @island
+  // Nothing that has happened is ever rewritten.
+  claim every method {
+    @creek.reach == old @creek.reach
+      and @creek.first_bed == old @creek.first_bed
+      and (old @throws).is_prefix_of(@throws)
+      and (old @snapshots).is_prefix_of(@snapshots)
+  }
 
 // A fair day has 120 ticks, a rainy one has 30 more, and the flood has 300 more.
 spec fn ticks_before(day: Int) -> Int {
@@ -79,7 +93,21 @@ spec fn ends_with_the_flood(history: [Stage]) -> Bool {
     }
 }
 
+// Whether a snapshot is of the creek as it was after this many ticks.
+spec fn shows(snapshot: Snapshot, history: [Stage], ticks: Int) -> Bool {
+  stage = history.get(ticks) else return false
+  ticks_before(snapshot.day) < ticks <= ticks_before(snapshot.day + 1)
+    and snapshot.bed == stage.bed
+    and snapshot.mud == stage.mud
+    and snapshot.turf == stage.turf
+    and snapshot.level == (if snapshot.day == flood_day { stage.water.level } else { waterline })
+    and snapshot.bed.size == cell_count
+    and snapshot.island == largest_island(snapshot.bed)
+}
+
 pub fn Season.new(reach: Reach) -> Season {
+  claim result.creek.reach == reach and result.phase is :aiming and result.throws.is_empty()
+
   creek = Creek(reach)
   island = largest_island(creek.silt.bed)
   Season { snapshots: [snapshot_of(creek, 0, island)], creek, island }
