@@ -1,4 +1,6 @@
 import test_tabs { BrowserTab, TestColor, css, open_tab, wait }
+import ./rules/grid { cell_at }
+import ./rules/season { Season }
 
 // Frames are costly to paint without a GPU, so these tests take few.
 pub fn open_game() -> BrowserTab {
@@ -41,17 +43,32 @@ pub fn paint_of(color: TestColor) -> Paint {
     return if color.r > 190 { :sand } else { :mud }
   }
 
-  if color.b + 20 > color.r { :water } else { :grass }
+  // A bush has as little red in it as water does, but is far greener.
+  if color.b + 20 > color.r and color.b + 40 > color.g { :water } else { :grass }
 }
 
 pub fn text_of(tab: BrowserTab, selector: Str) -> Text { tab.texts(css(selector)).join(" | ") }
 
 // Throws all twenty mudballs, and returns as the flood begins.
 pub fn play_to_flood(tab: BrowserTab, plan: fn(Int) -> (Int, Int)) {
-  tab.click("Fast-forward")
+  if tab.attribute("Fast-forward", "aria-pressed") == "false" { tab.click("Fast-forward") }
   for turn in 0..20 {
     (column, row) = plan(turn)
     throw(tab, column, row)
     wait(2s)
   }
+}
+
+pub fn in_pairs(turn: Int) -> (Int, Int) { (14 + 5 * (turn / 2), 20 + 4 * (turn % 2)) }
+
+// Plays the same throws with no page, to learn what the page should show.
+pub fn by_the_rules(plan: fn(Int) -> (Int, Int)) -> Season {
+  var season = Season(:pool)
+  for turn in 0..20 {
+    (column, row) = plan(turn)
+    season.throw(cell_at(column, row))
+    while season.phase is :flowing { season.flow() }
+  }
+
+  season
 }

@@ -1,23 +1,8 @@
 import test_tabs { css, wait }
-import ../helpers { color_of, open_game, paint_at, play_to_flood, text_of, throw }
-import ../rules/grid { cell_at, column_of, row_of }
-import ../rules/season { Season }
+import ../helpers { by_the_rules, color_of, in_pairs, open_game, paint_at, play_to_flood, text_of, throw }
+import ../rules/grid { column_of, row_of }
 
 with test_tabs
-
-fn in_pairs(turn: Int) -> (Int, Int) { (14 + 5 * (turn / 2), 20 + 4 * (turn % 2)) }
-
-// Plays the same throws with no page, to learn what the page should show.
-fn by_the_rules(plan: fn(Int) -> (Int, Int)) -> Season {
-  var season = Season(:pool)
-  for turn in 0..20 {
-    (column, row) = plan(turn)
-    season.throw(cell_at(column, row))
-    while season.phase is :flowing { season.flow() }
-  }
-
-  season
-}
 
 test "a large enough island gets the lodge, and the way on to the next reach" {
   set_time_limit(5m)
