@@ -1,5 +1,7 @@
 import test_tabs { css, wait }
-import ../helpers { by_the_rules, color_of, in_pairs, open_game, paint_at, play_to_flood, text_of, throw }
+import ../helpers {
+  by_the_rules, color_of, in_pairs, open_game, paint_at, play_to_flood, text_of, throw,
+}
 import ../rules/grid { column_of, row_of }
 
 with test_tabs

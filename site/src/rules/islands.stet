@@ -1,10 +1,16 @@
 // Finds the ground for the lodge: the largest connected dry patch that touches neither bank.
-import ./grid { Cell, cell_count, columns, waterline }
+import ./grid { Cell, cell_count, columns, rows, waterline }
 import ./silt { Grains }
 
 // Whether a cell is in the first row or the last. A bank is all the dry ground that's joined to
 // one.
-pub fn is_back_of_bank(cell: Int) -> Bool { cell < columns or cell >= cell_count - columns }
+pub fn is_back_of_bank(cell: Int) -> Bool {
+  claim if 0 <= cell < cell_count {
+    result == (cell / columns == 0 or cell / columns == rows - 1)
+  }
+
+  cell < columns or cell >= cell_count - columns
+}
 
 // Whether any two dry cells that share a side have been given the same mark.
 spec fn is_marking(bed: [Grains], marks: [Cell]) -> Bool {
@@ -54,13 +60,19 @@ fn join(edit marks: List<Cell>, a: Cell, b: Cell) -> Bool {
 fn mark_patches(bed: [Grains]) -> List<Cell> {
   require bed.size == cell_count
   claim is_marking(bed, result)
+  claim every cell in 0..cell_count { result[cell] <= cell }
   claim every cell in 0..cell_count { are_connected(bed, cell, result[cell]) }
   claim every cell in 0..cell_count { (bed[result[cell]] >= waterline) == (bed[cell] >= waterline) }
 
   var marks: List<Cell> = List.filled_by(cell_count, cell => cell)
   loop {
+    decreases marks.sum()
+
+    spec before = marks.sum()
     var has_changed = false
     for cell in 0..cell_count {
+      invariant if has_changed { marks.sum() < before } else { marks.sum() == before }
+
       if bed[cell] < waterline { continue }
       if cell % columns > 0 and bed[cell - 1] >= waterline {
         if join(edit marks, cell, cell - 1) { has_changed = true }
@@ -102,6 +114,16 @@ pub fn largest_island(bed: [Grains]) -> List<Cell> {
   claim every cell in result {
     bed[cell] >= waterline and columns <= cell < cell_count - columns
   }
+
+  // Of two equal islands, it's the one that reaches nearer the far bank, and then farther upstream.
+  claim every cell in 0..cell_count {
+    if is_on_island(bed, cell) and patch_around(bed, cell).size == result.size {
+      any chosen in result { chosen <= cell }
+    }
+  }
+
+  claim terminates
+  claim never panics
 
   marks = mark_patches(bed)
   var largest = List<Cell>()

@@ -1,5 +1,5 @@
 import random
-import ./grid { cell_at, rows }
+import ./grid { cell_at }
 
 // Makes a flooded bed with this picture on it. A # is only just dry, and the rest is only just wet.
 fn bed_with(picture: [Str], left: Int = 10, top: Int = 10) -> List<Grains> {
@@ -24,6 +24,12 @@ test "the larger of two islands is chosen, and of two equals the first" {
 test "a patch that reaches either bank doesn't count, however large" {
   expect largest_island(bed_with(["#....", "###.#"], top: 0)).size == 1
   expect largest_island(bed_with(["###.#", "#...."], top: rows - 2)).size == 1
+}
+
+test "an island may run off either end, or lie in the row next to the back of a bank" {
+  for (left, top) in [(0, 1), (78, 1), (0, 42), (78, 42)] {
+    expect largest_island(bed_with(["##"], left: left, top: top)).size == 2
+  }
 }
 
 test "cells that meet at a corner aren't joined, and a pond isn't ground" {
