@@ -3,6 +3,7 @@ import ./current { Current }
 import ./grid {
   Cell, are_beside, cell_at, cell_count, column_of, columns, nearest_cell, row_of, rows, waterline,
 }
+import ./islands { is_back_of_bank }
 import ./reaches { Reach }
 import ./silt { Grains, Silt, sand_slope }
 import ./weather { Water }
@@ -139,10 +140,18 @@ spec fn has_only_slid(before: Silt, after: Silt) -> Bool {
   }
 }
 
+// The backs of the banks are just as they were.
+spec fn spares_the_backs(before: Silt, after: Silt) -> Bool {
+  every cell in 0..cell_count {
+    if is_back_of_bank(cell) { after.bed[cell] == before.bed[cell] }
+  }
+}
+
 pub fn Creek.tick(edit self, water: Water) {
   claim @silt.thrown == old @silt.thrown and @silt.at_start == old @silt.at_start
   claim follows_the_current(old @silt, @silt, @current)
   claim identical(@water, water) and identical(@history, old @history + [@stage()])
+  claim spares_the_backs(old @silt, @silt)
 
   @water = water
   @current.trail_wakes(cell => obstacle(@silt.bed[cell], @mud[cell], @first_bed[cell], water.level))
@@ -181,7 +190,7 @@ fn fraction(height: Int) -> F64 { F64(height.clamp(0, 50)) / 50.0 }
 
 // Muddy water comes in from upstream, most of it where the creek is deep and quick.
 fn Creek.feed(edit self) {
-  claim has_only_slid(old @silt, @silt)
+  claim has_only_slid(old @silt, @silt) and @silt.bed == old @silt.bed
 
   for row in 1..rows - 1 {
     cell = cell_at(0, row)
@@ -197,6 +206,7 @@ fn Creek.lift_or_drop(edit self, cell: Cell) {
   claim if @silt.bed[cell] < old @silt.bed[cell] { @current.speed(cell) > fast }
   claim if @silt.bed[cell] > old @silt.bed[cell] { @current.speed(cell) < slow }
   claim follows_the_current(old @silt, @silt, @current)
+  claim if not is_back_of_bank(cell) { spares_the_backs(old @silt, @silt) }
 
   speed = @current.speed(cell)
   load = F64(@silt.afloat[cell])
@@ -215,7 +225,7 @@ fn Creek.lift_or_drop(edit self, cell: Cell) {
 }
 
 fn Creek.drift(edit self, cell: Cell) {
-  claim has_only_slid(old @silt, @silt)
+  claim has_only_slid(old @silt, @silt) and @silt.bed == old @silt.bed
 
   along = max(@current.along[cell], 0.0)
   across = @current.across[cell]
@@ -239,6 +249,7 @@ fn Creek.carry(edit self, from: Cell, to: Cell, amount: F64) {
 fn Creek.slump(edit self, a: Cell, b: Cell) {
   proved require are_beside(a, b)
   claim has_only_slid(old @silt, @silt)
+  claim if not is_back_of_bank(a) and not is_back_of_bank(b) { spares_the_backs(old @silt, @silt) }
 
   slope = (@silt.bed[a] - @silt.bed[b]).abs()
   if slope <= sand_slope { return }

@@ -25,6 +25,7 @@ pub type Current {
   pub readonly along: List<F64> = List.filled(cell_count, 0.0),
   pub readonly across: List<F64> = List.filled(cell_count, 0.0),
 }
+  claim @along.size == cell_count and @across.size == cell_count
 
 pub fn Current.new() -> Current {
   corners = corners_across * (rows + 1)

@@ -39,3 +39,11 @@ test "the same amount of water passes every column" {
     expect passing.is_near(1100.0, 0.001)
   }
 }
+
+// The rule about fast and slow water leans on this.
+test "the water's speed counts its motion across the creek as well as along it" {
+  var current = Current()
+  current.along.fill(3.0)
+  current.across.fill(-4.0)
+  for cell in 0..cell_count { expect current.speed(cell) == 5.0 }
+}

@@ -14,6 +14,12 @@ pub fn cell_at(column: Int, row: Int) -> Cell { row * columns + column }
 pub fn column_of(cell: Cell) -> Int { cell % columns }
 pub fn row_of(cell: Cell) -> Int { cell / columns }
 
+// The rules about where silt washes in and out lean on `column_of`.
+pub proof fn places_read_back(column: Int, row: Int) {
+  require 0 <= column < 80 and 0 <= row < 44
+  claim column_of(cell_at(column, row)) == column and row_of(cell_at(column, row)) == row
+}
+
 // Whether two cells share a side. The end of one row isn't beside the start of the next.
 pub spec fn are_beside(a: Int, b: Int) -> Bool {
   (a % columns - b % columns).abs() + (a / columns - b / columns).abs() == 1

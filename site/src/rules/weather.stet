@@ -19,6 +19,10 @@ pub table weather_on(day: Int) -> Weather {
   else               => :fair
 }
 
+claim every day in 1..=20 {
+  weather_on(day) == if [4, 9, 13, 17].has(day) { Weather.rain } else { Weather.fair }
+}
+
 pub fn Weather.water_at(self, tick: Int) -> Water {
   // The water has always fallen by the end of the day, and the flood crests 40 grains above that.
   claim if tick == @ticks { result.level == waterline }
