@@ -62,3 +62,30 @@ test "an island that's too small gets no lodge, and the shortfall is shown" {
   tab.click("Play again")
   expect text_of(tab, "#left") == "20 mudballs left" and text_of(tab, "#area") == "0 of 240 sq ft"
 }
+
+// A search found this plan, whose last throw decides the island's last square foot.
+fn close_call(turn: Int, last_column: Int) -> (Int, Int) {
+  if turn < 6 { in_pairs(turn) } else if turn < 19 { (14, 22) } else { (last_column, 22) }
+}
+
+test "an island that's exactly large enough gets the lodge, and the whole page agrees" {
+  set_time_limit(5m)
+  tab = open_game()
+  play_to_flood(tab, turn => close_call(turn, 2))
+  wait(4s)
+  expect text_of(tab, "#area") == "240 of 240 sq ft"
+  expect text_of(tab, "#margin") == "Room for a lodge, with 0 to spare"
+  expect text_of(tab, "#verdict h2") == "The muskrat has a home!"
+  expect tab.count(css(".filled.enough")) == 1 and tab.count(css("#pool svg")) == 1
+}
+
+test "an island that's one square foot short gets no lodge, and the whole page agrees" {
+  set_time_limit(5m)
+  tab = open_game()
+  play_to_flood(tab, turn => close_call(turn, 1))
+  wait(4s)
+  expect text_of(tab, "#area") == "239 of 240 sq ft"
+  expect text_of(tab, "#margin") == "1 short of a lodge"
+  expect text_of(tab, "#verdict h2") == "No lodge: 1 sq ft short"
+  expect tab.count(css(".filled.enough")) == 0 and tab.count(css("#pool svg")) == 0
+}

@@ -3,6 +3,18 @@ import ./grid { Cell, column_of, row_of }
 
 pub type Outcome = built(site: Cell) | short(by: Int)
 
+pub type Margin = spare(Int) | short(by: Int)
+
+// The meter and the verdict both ask this, so they agree on whether an island is large enough.
+pub fn margin_of(area: Int, needed: Int) -> Margin {
+  claim match result {
+    :spare(extra) => extra >= 0 and needed + extra == area
+    :short(missing) => missing > 0 and area + missing == needed
+  }
+
+  if area < needed { :short(needed - area) } else { :spare(area - needed) }
+}
+
 pub fn outcome_for(island: [Cell], needed: Int) -> Outcome {
   require needed > 0
   claim match result {
@@ -10,7 +22,7 @@ pub fn outcome_for(island: [Cell], needed: Int) -> Outcome {
     :short(missing) => missing > 0 and island.size + missing == needed
   }
 
-  if island.size < needed { return :short(needed - island.size) }
+  if margin_of(island.size, needed) is :short(missing) { return :short(missing) }
   :built(heart_of(island) else panic("an island that's large enough has a cell"))
 }
 
