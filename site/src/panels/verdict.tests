@@ -1,8 +1,8 @@
-import test_tabs { css, wait }
+import test_tabs { BrowserTab, css, wait }
 import ../helpers {
   by_the_rules, color_of, in_pairs, open_game, paint_at, play_to_flood, text_of, throw,
 }
-import ../rules/grid { column_of, row_of }
+import ../rules/grid { Cell, cell_count, column_of, row_of }
 
 with test_tabs
 
@@ -40,9 +40,34 @@ test "a large enough island gets the lodge, and the way on to the next reach" {
   expect text_of(tab, "#pool small") == "Best: {area} sq ft"
 }
 
+// Measures the oval by looking at the middle of each cell round the place where it should be.
+fn expect_oval(tab: BrowserTab, area: Int, column: F64, row: F64) {
+  box = tab.bounding_box(css("#surface"))
+  var inside = List<Cell>(), on_edge = 0
+  for cell in 0..cell_count {
+    (x, y) = (F64(column_of(cell)), F64(row_of(cell)))
+    if (x - column).abs() > 20.0 or (y - row).abs() > 7.0 { continue }
+    color =
+      tab.color_at(css("#surface"), (x + 0.5) * box.width / 80.0, (y + 0.5) * box.height / 44.0)
+
+    // The wash is cream and its edge is orange, where the water's streaks are white.
+    if color.r < 240 or color.b > 251 { continue }
+    if color.b > 180 { inside.push(cell) } else { on_edge += 1 }
+  }
+
+  expect inside.size <= area <= inside.size + on_edge and on_edge < area / 10
+  expect average(inside, column_of).is_near(column, 0.5)
+    and average(inside, row_of).is_near(row, 0.5)
+}
+
+fn average(cells: [Cell], measure: fn(Cell) -> Int) -> F64 {
+  F64(cells.sum(measure)) / F64(cells.size)
+}
+
 test "an island that's too small gets no lodge, and the shortfall is shown" {
   set_time_limit(5m)
-  area = by_the_rules(_ => (30, 22)).island.size
+  island = by_the_rules(_ => (30, 22)).island
+  area = island.size
 
   tab = open_game()
   tab.store(:local, "mudballs.records", `{"best_areas": {"pool": 239}}`)
@@ -57,10 +82,25 @@ test "an island that's too small gets no lodge, and the shortfall is shown" {
 
   // The oval of what was needed is a faint wash over the island.
   expect 0 < color_of(tab, 32, 22, canvas: "#surface").a < 100
+  expect_oval(tab, 240, average(island, column_of), average(island, row_of))
   expect text_of(tab, "#pool small") == "Best: 239 sq ft"
   expect text_of(tab, ".verdict button") == "Play again"
   tab.click("Play again")
   expect text_of(tab, "#left") == "20 mudballs left" and text_of(tab, "#area") == "0 of 240 sq ft"
+}
+
+test "with no island left, all that this reach's lodge needs is shown in mid-creek" {
+  set_time_limit(5m)
+  tab = open_game()
+  tab.click(css("#narrows"))
+  play_to_flood(tab, _ => (30, 22))
+  wait(4s)
+  tab.type("Time-lapse", "98")
+  wait(500ms)
+  expect text_of(tab, "#verdict > *")
+    == "No lodge: 300 sq ft short | No island was left, and a lodge needs 300."
+  expect text_of(tab, ".needed") == "What a lodge needs"
+  expect_oval(tab, 300, 39.5, 21.5)
 }
 
 // A search found this plan, whose last throw decides the island's last square foot.

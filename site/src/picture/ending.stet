@@ -1,8 +1,8 @@
 // The lodge going up, or else the outline of the ground that it would have needed.
 import browser
-import math { pi, tau }
+import math { tau }
 import random
-import ../rules/grid { columns }
+import ./oval { oval_of }
 import ./pen { Pen, add_circle, add_line, fill, raise, stroke }
 import ./point { Point }
 
@@ -29,15 +29,12 @@ pub fn paint_lodge(pen: Pen, middle: Point, progress: F64) {
   }
 }
 
-// The oval has just the area that was needed.
 pub fn paint_shortfall(pen: Pen, middle: Point, needed: Int) {
-  half_width = (F64(needed) / (3.0 * pi)).sqrt()
-  half_length = 3.0 * half_width
-  oval = Path2D()
-  x = middle.x.clamp(half_length, F64(columns) - half_length)
-  oval.ellipse(x, middle.y, half_length, half_width, 0, 0, tau)
-  fill(pen, oval, "rgb(255 240 220 / 0.18)")
+  oval = oval_of(needed, middle)
+  path = Path2D()
+  path.ellipse(oval.middle.x, oval.middle.y, oval.half_length, oval.half_width, 0, 0, tau)
+  fill(pen, path, "rgb(255 240 220 / 0.18)")
   pen.set_line_dash([0.9, 0.8])
-  stroke(pen, oval, "#ff9d7a", 0.3)
+  stroke(pen, path, "#ff9d7a", 0.3)
   pen.set_line_dash(List<F64>())
 }
