@@ -5,7 +5,7 @@ import ./grid {
 }
 import ./islands { is_back_of_bank }
 import ./reaches { Reach }
-import ./silt { Grains, Silt, sand_slope }
+import ./silt { Grains, Silt, nothing_floats_upstream, sand_slope }
 import ./weather { Water }
 
 pub const mudball_grains = 1250
@@ -60,6 +60,7 @@ pub type Creek {
     every cell in 0..cell_count { @turf[cell] <= (old @turf)[cell] }
   }
   claim every method { @reach == old @reach and @first_bed == old @first_bed }
+  claim every method { nothing_floats_upstream(old @silt, @silt) }
   claim every method except [tick] {
     identical(@current, old @current)
       and identical(@water, old @water)

@@ -36,6 +36,7 @@ pub type Silt {
   claim every method {
     @at_start == old @at_start and @washed_in >= old @washed_in and @washed_out >= old @washed_out
   }
+  claim every method { nothing_floats_upstream(old self, self) }
 
 pub fn Silt.new(take bed: List<Grains>) -> Silt {
   require bed.size == cell_count
@@ -46,6 +47,21 @@ pub fn Silt.new(take bed: List<Grains>) -> Silt {
 // The height of a cell's ground, leaving out all that has slid in or out.
 pub spec fn Silt.bed_but_for_slides(self, cell: Cell) -> Int { @bed[cell] - @slid.grains[cell] }
 
+// All that lies or floats in this column and those below it, or has washed out. Slides are left
+// out.
+spec fn Silt.grains_from(self, column: Int) -> Int {
+  @washed_out + sum_from(@bed, column) + sum_from(@afloat, column) - sum_from(@slid.grains, column)
+}
+
+spec fn sum_from(grains: [Int], column: Int) -> Int {
+  range_list(0, grains.size).sum(cell => if cell % columns >= column { grains[cell] } else { 0 })
+}
+
+// Wherever a line is drawn across the creek, there's no less silt below it than there was.
+pub spec fn nothing_floats_upstream(before: Silt, after: Silt) -> Bool {
+  every column in 0..columns { after.grains_from(column) >= before.grains_from(column) }
+}
+
 // Adds thrown mud to the ground.
 pub fn Silt.heap(edit self, cell: Cell, grains: Grains) {
   @bed[cell] += grains
@@ -54,6 +70,7 @@ pub fn Silt.heap(edit self, cell: Cell, grains: Grains) {
 
 pub fn Silt.wash_in(edit self, cell: Cell, grains: Grains) {
   proved require column_of(cell) == 0
+  claim @grains_from(1) == old @grains_from(1)
 
   @afloat[cell] += grains
   @washed_in += grains
@@ -62,6 +79,7 @@ pub fn Silt.wash_in(edit self, cell: Cell, grains: Grains) {
 // This and the methods below move the grains that are wanted, or as many of them as there are.
 pub fn Silt.wash_out(edit self, cell: Cell, wanted: Grains) {
   proved require column_of(cell) == columns - 1
+  claim @grains_from(columns - 1) == old @grains_from(columns - 1)
 
   grains = min(wanted, @afloat[cell])
   @afloat[cell] -= grains
@@ -83,6 +101,9 @@ pub fn Silt.settle(edit self, cell: Cell, wanted: Grains) {
 pub fn Silt.carry(edit self, from: Cell, to: Cell, wanted: Grains) {
   // Floating silt only goes to the next cell, and never upstream.
   proved require are_beside(from, to) and to % columns >= from % columns
+  claim every cell in 0..cell_count {
+    cell == from or cell == to or @afloat[cell] == (old @afloat)[cell]
+  }
 
   grains = min(wanted, @afloat[from])
   @afloat[from] -= grains
@@ -93,6 +114,9 @@ pub fn Silt.slide(edit self, from: Cell, to: Cell, wanted: Grains) {
   // Only steep ground slides. It goes to the next cell, and never leaves that the higher one.
   proved require are_beside(from, to) and @bed[from] - @bed[to] > sand_slope
   proved require @bed[from] - wanted >= @bed[to] + wanted
+  claim @bed == (old @bed)
+    .with_item_at(from, old @bed[from] - wanted)
+    .with_item_at(to, old @bed[to] + wanted)
 
   grains = min(wanted, @bed[from])
   @bed[from] -= grains
