@@ -101,6 +101,9 @@ test "with no island left, all that this reach's lodge needs is shown in mid-cre
     == "No lodge: 300 sq ft short | No island was left, and a lodge needs 300."
   expect text_of(tab, ".needed") == "What a lodge needs"
   expect_oval(tab, 300, 39.5, 21.5)
+  expect text_of(tab, ".reaches small") == "Wide and gentle | Winding and brisk | Best: 0 sq ft"
+  tab.click("Play again")
+  expect text_of(tab, "#left") == "20 mudballs left" and text_of(tab, "#area") == "0 of 300 sq ft"
 }
 
 // A search found this plan, whose last throw decides the island's last square foot.
@@ -111,12 +114,14 @@ fn close_call(turn: Int, last_column: Int) -> (Int, Int) {
 test "an island that's exactly large enough gets the lodge, and the whole page agrees" {
   set_time_limit(5m)
   tab = open_game()
+  tab.store(:local, "mudballs.records", `{"best_areas": {"pool": 239, "bend": 7}}`)
   play_to_flood(tab, turn => close_call(turn, 2))
   wait(4s)
   expect text_of(tab, "#area") == "240 of 240 sq ft"
   expect text_of(tab, "#margin") == "Room for a lodge, with 0 to spare"
   expect text_of(tab, "#verdict h2") == "The muskrat has a home!"
   expect tab.count(css(".filled.enough")) == 1 and tab.count(css("#pool svg")) == 1
+  expect text_of(tab, ".reaches small") == "Best: 240 sq ft | Best: 7 sq ft | Pinched and fierce"
 }
 
 test "an island that's one square foot short gets no lodge, and the whole page agrees" {
