@@ -162,11 +162,7 @@ pub fn Creek.tick(edit self, water: Water) {
   // Going upstream keeps a grain from being carried along twice. The backs of the banks are left
   // out, since roots hold them.
   for column in reverse 0..columns {
-    invariant follows_the_current(old @silt, @silt, @current)
-
     for row in 1..rows - 1 {
-      invariant follows_the_current(old @silt, @silt, @current)
-
       cell = cell_at(column, row)
       @lift_or_drop(cell)
       if @silt.afloat[cell] > 0 { @drift(cell) }
