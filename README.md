@@ -24,26 +24,47 @@ one has only been tried in Chromium.
 
 ## The rules
 
-The creek is 80 cells by 44, and a cell is a square foot. These are proved, for every way of playing:
+The creek is 80 cells by 44, and a cell is a square foot. The water runs in ticks: 120 on a fair day,
+150 in rain and 420 in the flood. These are proved, for every way of playing:
 
 - **No grain is made or lost.** Silt is in whole grains, and no cell has fewer than none. What was
   there, was thrown and has washed in always equals what lies in the bed, is afloat and has washed
   out. Silt washes in only at the top of the creek, and out only at the bottom.
-- **There are twenty mudballs,** one a day. Each adds exactly 1,250 grains, a refused throw changes
-  nothing, and the season can't end before all are thrown and the flood's day has come.
-- **Only fast water lifts silt, and only slow water drops it.** That's proved of the step that trades
-  silt between a cell's bed and its water. Steep ground also slides, whatever the water is doing.
+- **There are twenty mudballs,** one a day. Each adds exactly 1,250 grains, within two cells of its
+  target. In the morning only a throw at grass is refused, and open water is never grass. A refused
+  throw changes nothing.
+- **Only fast water lifts silt, and only slow water drops it.** Over a whole tick, slides apart, a
+  cell loses ground only if its water is fast, and gains only if it's slow.
+- **Only steep ground slides,** whatever the water's speed, and only down to the cell beside it. No
+  tick changes the backs of the banks.
+- **Silt never floats upstream,** and is carried one cell at a time.
+- **The island is judged only after the whole flood.** By then all twenty mudballs are thrown, every
+  day has run all its ticks in its own weather, and the flood has risen 40 grains and fallen back.
+- **The time-lapse's frames are the season that was played:** the first ground, and then the ground
+  after every 30th tick, in order, each with its own day and largest island. The last is the ground
+  that's judged.
 - **The lodge goes on the largest connected dry patch that touches neither bank,** as the ground
   stands when the season ends. It's built exactly when that patch is large enough. Otherwise the
-  shortfall is exactly what's missing. That the search for the patch finishes is only tested.
+  shortfall is exactly what's missing. The search for the patch always finishes, and breaks a tie as
+  is said below.
+- **The meter's margin and the shortfall's oval are worked out right,** from the areas that they're
+  given. The oval is true to a thousandth of a square foot.
 
-These are only tested:
+The proofs stop at the water's speeds, which they take as they come, and at the page. So these are
+only tested:
 
-- The water's behavior: the same amount passes every column, a lump slows it and gathers a bar, a
-  dam is breached, and the flood wears islands down but leaves the backs of the banks.
-- That a throw at the water is taken, each day ends, and every stretch can be won.
-- All that the page does and shows. Tests throw by pointer, finger and keys, play whole seasons, and
-  read back the figures, the time-lapse, its chart and pixels of the canvas.
+- The water's behavior: the same amount passes every column of a deep channel, fast water does lift
+  silt and slow water does drop it, and floating silt keeps pace with the water, at no more than a
+  column a tick. A lump gathers a bar, a dam is breached, and the flood wears islands down.
+- That the meadow refuses a throw, and that every stretch can be won.
+- All that the page does and shows, including that it keeps the water running. Tests throw by pointer,
+  finger and keys, and read back the figures, the chart and pixels of the canvas. They play seasons
+  that end with room to spare, exactly enough, one square foot short, far short and with no island.
+  They measure the oval as it's painted, and read every frame's caption as the time-lapse plays, and
+  the ground in five frames.
+
+Outside the search for the island, it isn't proved that nothing panics. An index or a sum that the
+compiler can't show to be safe is checked at run time.
 
 No test listens to the sound. The water is a game's model, with wakes but no eddies.
 
@@ -52,8 +73,10 @@ Where the brief is silent, the page decides:
 - The creek swells each day and falls by morning. Ground is dry if it reaches the morning's level.
 - Cells are connected by their sides, and not by their corners. A pond in an island doesn't count.
 - A bank is all the dry ground that's joined to a long edge of the picture. An island may run off
-  either end. Of two equal islands, the one that reaches nearer the far bank gets the lodge.
-- A throw at the grass is refused and costs nothing. Mud may be thrown on dry sand or mud.
+  either end. Of two equal islands, the one that reaches nearer the far bank gets the lodge, or else
+  the one that does so farther upstream.
+- A throw at the grass is refused and costs nothing. Mud may be thrown on dry sand or mud. Grass
+  that has been washed away doesn't come back.
 - It rains on days 4, 9, 13 and 17. The rules have no luck in them, so the same throws make the same
   island.
 
@@ -65,7 +88,7 @@ All of it is in site/src.
 |-|-|
 | rules/ | The silt, the current, the islands and the season, with their claims. It has no vars or views. |
 | game, aiming, timelapse, records, sounds | The page's state |
-| picture/ | How each thing is painted |
+| picture/ | How each thing is painted, and the oval's claim |
 | scene, scene/ | The two canvases, and what goes on each |
 | app, panels/, advice | The words and controls round the creek |
 
