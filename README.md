@@ -20,7 +20,9 @@ one has only been tried in Chromium.
 - **Show the current** tints the water that lifts silt red, and the water that drops it yellow.
 - Each morning, the island that counts has an orange outline.
 - There are three stretches of creek, where a lodge needs 240, 280 and 300 square feet.
-- The browser keeps your best island on each. It doesn't keep a season that's under way.
+- The browser keeps your best island on each, and your season until you start another. Leave during
+  a day or the flood, and you come back to the end of it. Each tab has its own season, and a new tab
+  takes up the one that was played last.
 
 ## The rules
 
@@ -87,10 +89,13 @@ All of it is in site/src.
 | Where | What |
 |-|-|
 | rules/ | The silt, the current, the islands and the season, with their claims. It has no vars or views. |
-| game, aiming, timelapse, records, sounds | The page's state |
+| game, aiming, timelapse, diary, records, sounds | The page's state |
 | picture/ | How each thing is painted, and the oval's claim |
 | scene, scene/ | The two canvases, and what goes on each |
 | app, panels/, advice | The words and controls round the creek |
+
+A season is saved as its throws, and played again when the page opens. So a change to the water or
+to a stretch's ground also changes the seasons that players have saved.
 
 The page uses Stet's look, icons, dialog and tooltips. It leaves out extra/data_table, since the
 ledger is eight fixed figures with nothing to sort. It leaves out tabs, whose arrow keys select at

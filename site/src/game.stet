@@ -1,5 +1,6 @@
 // The season that's being played, and the clock that moves it along.
 import widgets/dialog
+import ./diary { Diary }
 import ./records
 import ./rules/grid { Cell }
 import ./rules/reaches { Reach }
@@ -13,22 +14,30 @@ const hurried_pace = 4.0
 // A mudball in the air. Its progress runs from 0 to 1.
 pub data Flight { target: Cell, progress: F64 = 0.0 }
 
-pub var season = Season(:pool)
+pub var season = Season(diary.read_back().reach)
 pub var flight: Flight? = none
 pub var is_hurried = false
 pub var shows_speeds = false
+
+// The throws of a saved season that have yet to be played again.
+var backlog = diary.read_back().throws
 
 // The fraction of a tick that the last frame left over.
 var ticks_due = 0.0
 
 pub live outcome = @season.outcome()
-pub live is_ready = @season.phase is :aiming and @flight is none
-pub live mudballs_left = @season.mudballs_left() - if @flight is none { 0 } else { 1 }
+pub live is_catching_up = not @backlog.is_empty()
+pub live is_ready = @season.phase is :aiming and @flight is none and not @is_catching_up
+
+live yet_to_land = @backlog.size + if @flight is none { 0 } else { 1 }
+pub live mudballs_left = @season.mudballs_left() - @yet_to_land
 pub live is_under_way = @mudballs_left < mudballs and @outcome is none
 
 pub fn start(reach: Reach) {
   @season = Season(reach)
   @flight = none
+  @backlog = []
+  diary.write(Diary { reach })
 }
 
 pub action ask_to_start(reach: Reach) {
@@ -51,8 +60,9 @@ pub fn toggle_hurry() { @is_hurried = not @is_hurried }
 pub fn toggle_speeds() { @shows_speeds = not @shows_speeds }
 
 pub fn fling(target: Cell) {
-  if @flight is none and @season.can_throw(target) {
+  if @is_ready and @season.can_throw(target) {
     @flight = Flight { target }
+    diary.write(Diary { reach: @season.creek.reach, throws: @season.throws + [target] })
     sounds.whoosh()
   }
 }
@@ -61,6 +71,17 @@ pub fn fling(target: Cell) {
 pub fn next_frame(edit last_frame: F64) -> F64 {
   now = await Window.next_frame()
   min(now - replace(edit last_frame, now), 250.0) / 1000.0
+}
+
+// A whole season takes seconds to work out, so it's done a day to a frame, with the page in view.
+task catch_up {
+  run while @is_catching_up
+
+  while @is_catching_up {
+    _ = await Window.next_frame()
+    @season.throw(@backlog.remove(0))
+    while @season.phase is :flowing { @season.flow() }
+  }
 }
 
 task keep_time {
@@ -91,8 +112,12 @@ fn flow(seconds: F64) {
     @season.flow()
   }
 
-  if @season.phase is :over {
-    records.note(@season.creek.reach, @season.island.size)
-    sounds.finale(@outcome is some(:built(_)))
-  }
+  if @season.phase is :over { sounds.finale(@outcome is some(:built(_))) }
+}
+
+// A season that was left during the flood ends as the page catches up.
+task note_record {
+  run while @season.phase is :over
+
+  records.note(@season.creek.reach, @season.island.size)
 }

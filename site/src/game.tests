@@ -1,9 +1,16 @@
+import json
 import random
-import test_tabs { BrowserTab, css, wait }
+import test_tabs { BrowserTab, becomes_true, css, wait }
 import ./helpers { by_the_rules, in_pairs, open_game, paint_at, play_to_flood, text_of, throw }
 import ./rules/grid { cell_at }
 
 with test_tabs
+
+const catching_up = "Bringing back your season…"
+
+fn wait_until_back(tab: BrowserTab) {
+  expect becomes_true(6s, () => not tab.is_visible(catching_up))
+}
 
 test "a season that's under way outlasts a reload" {
   tab = open_game()
@@ -39,6 +46,7 @@ fn Sitting.start_on(edit self, reach: Reach) {
 
 // The ledger would differ if one mudball had landed a cell away.
 fn Sitting.expect_shown(self) {
+  wait_until_back(@tab)
   silt = @season.creek.silt
   expect text_of(@tab, ".reaches [aria-pressed=true] strong") == @season.creek.reach.title
   expect text_of(@tab, "#day") == "Day {@season.throws.size + 1}"
@@ -99,6 +107,7 @@ test "a player who leaves during the flood, or after it, gets the verdict, recor
   expect text_of(tab, "#day") == "The flood"
   for _ in 0..2 {
     tab.reload()
+    wait_until_back(tab)
     expect text_of(tab, "#verdict h2") == "The muskrat has a home!" and tab.is_visible("Pause")
     expect text_of(tab, "#pool small") == "Best: {expected.island.size} sq ft"
     tab.type("Time-lapse", "40")
@@ -108,4 +117,61 @@ test "a player who leaves during the flood, or after it, gets the verdict, recor
   tab.click("On to Heron Bend")
   tab.reload()
   expect text_of(tab, "#left") == "20 mudballs left" and text_of(tab, "#area") == "0 of 280 sq ft"
+}
+
+test "a saved season that makes no sense gives way to a fresh one" {
+  set_time_limit(2m)
+  saved = each(
+    "mud",
+    `{"reach": "sea", "throws": [1790]}`,
+    `{"reach": "pool", "throws": [3520]}`,
+    `{"reach": "pool", "throws": [-1]}`,
+    `{"reach": "pool", "throws": [0]}`,
+    "\{\"reach\": \"pool\", \"throws\": [{List.filled(21, "1790").join(", ")}]}",
+  )
+  open_game().store(:local, "mudballs.latest_season", saved)
+  Sitting { tab: open_game(), season: Season(:pool) }.expect_shown()
+}
+
+test "while a season is being brought back, a throw is ignored and a reload loses nothing" {
+  set_time_limit(2m)
+  sitting = halfway_back()
+  throw(sitting.tab, 60, 22)
+  expect text_of(sitting.tab, "#left") == "4 mudballs left" and sitting.tab.is_visible(catching_up)
+  sitting.tab.reload()
+  sitting.expect_shown()
+}
+
+test "a season that's given up while it's being brought back leaves nothing in the next" {
+  set_time_limit(2m)
+  tab = halfway_back().tab
+  tab.click(css("#bend"))
+  expect text_of(tab, ".invitation") == catching_up
+  tab.click("Give it up")
+  Sitting { tab, season: Season(:bend) }.expect_shown()
+}
+
+// Each step of a test runs a few frames, so a short season would be back before the next one.
+fn halfway_back() -> Sitting {
+  var saved = Season(:pool)
+  for turn in 0..16 {
+    saved.throw(cell_at(20 + turn, 22))
+    while saved.phase is :flowing { saved.flow() }
+  }
+
+  tab = open_game()
+  tab.store(:session, "mudballs.season", json.encode(Diary { throws: saved.throws }))
+  tab.reload()
+  expect tab.is_visible(catching_up)
+  Sitting { tab, season: saved }
+}
+
+test "the game goes on when the browser has no room to save it" {
+  var sitting = Sitting { tab: open_game(), season: Season(:pool) }
+  sitting.tab.set_storage_full(true)
+  for column in [20, 30] {
+    sitting.lob(column, 22)
+    wait(4s)
+    sitting.expect_shown()
+  }
 }

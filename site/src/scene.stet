@@ -25,7 +25,9 @@ pub view Scene() {
       on.pointerleave={aiming.cancel()}
       on.keydown={aiming.press_key(event, backdrop.is_upright)}
     ></canvas>
-    if game.mudballs_left == mudballs {
+    if game.is_catching_up {
+      <p class="invitation">"Bringing back your season…"</p>
+    } else if game.mudballs_left == mudballs {
       <p class="invitation">"Click or tap the water to lob a mudball"</p>
     }
     <Legend/>
