@@ -71,3 +71,13 @@ test "on a phone the creek runs downward, and a finger slides to aim" {
   wait(1500ms)
   expect paint_of(tab.color_at(css("#ground"), x, y)) == :mud
 }
+
+test "a pinch spends no mudball" {
+  tab = open_game()
+  tab.finger_down(css("#surface"), 300.0, 200.0)
+  tab.finger_down(css("#surface"), 350.0, 220.0, finger: 2)
+  tab.finger_move(css("#surface"), 450.0, 220.0, finger: 2)
+  tab.finger_up(finger: 2)
+  tab.finger_up()
+  expect text_of(tab, "#left") == "20 mudballs left"
+}
