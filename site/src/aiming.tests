@@ -1,5 +1,6 @@
-import test_tabs { css, wait }
-import ./helpers { aim, open_game, paint_at, paint_of, text_of, throw }
+import random
+import test_tabs { BrowserTab, css, wait }
+import ./helpers { aim, open_game, paint_at, paint_of, pixel_of, text_of, throw }
 
 with test_tabs
 
@@ -80,4 +81,39 @@ test "a pinch spends no mudball" {
   tab.finger_up(finger: 2)
   tab.finger_up()
   expect text_of(tab, "#left") == "20 mudballs left"
+}
+
+// Puts this many fingers on the water, and moves and lifts them in any order. One of them is always
+// down until the end.
+fn touch_with(tab: BrowserTab, fingers: Int, edit rng: random.Rng) {
+  var down = List<Int>(), landed = 0
+  while landed < fingers or not down.is_empty() {
+    (x, y) = pixel_of(tab, rng.below(80), 16 + rng.below(12))
+    if landed < fingers and (down.size < 2 or rng.below(2) == 0) {
+      landed += 1
+      down.push(landed)
+      tab.finger_down(css("#surface"), x, y, finger: landed)
+    } else if rng.below(3) == 0 {
+      tab.finger_move(css("#surface"), x, y, finger: down[rng.below(down.size)])
+    } else {
+      tab.finger_up(finger: down.remove(rng.below(down.size)))
+    }
+  }
+}
+
+test "a touch spends a mudball exactly when it's made with one finger" {
+  set_time_limit(5m)
+  var rng = random.new(each(0..3)), left = 20
+  tab = open_game()
+  tab.click("Fast-forward")
+  for _ in 0..12 {
+    fingers = 1 + rng.below(4)
+    touch_with(tab, fingers, edit rng)
+    if fingers == 1 {
+      left -= 1
+      wait(2s)
+    }
+
+    expect text_of(tab, "#left") == "{left} mudballs left"
+  }
 }
