@@ -15,8 +15,9 @@ one has only been tried in Chromium.
 
 ## Playing
 
-- **Throw** by clicking the water, or slide a finger to aim and let go. By keys, Tab to the creek,
-  aim with the arrows (Shift goes faster) and press Enter or Space.
+- **Throw** by clicking the water, or slide a finger to aim and let go. A second finger calls the
+  throw off. By keys, Tab to the creek, aim with the arrows (Shift goes faster) and press Enter or
+  Space.
 - **Show the current** tints the water that lifts silt red, and the water that drops it yellow.
 - Each morning, the island that counts has an orange outline.
 - There are three stretches of creek, where a lodge needs 240, 280 and 300 square feet.

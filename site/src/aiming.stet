@@ -7,7 +7,10 @@ pub const first_target = cell_at(20, rows / 2)
 
 pub var target: Cell? = none
 
-// The pointer that's down on the creek. It throws when it's let go, so a finger can slide to aim.
+var pointers_down = Set<Int>()
+
+// This one throws when it's let go, so a finger can slide to aim. A second finger makes it a pinch,
+// and then there's none until they've all come up.
 var held_pointer: Int? = none
 
 fn cell_under(event: PointerEvent) -> Cell? {
@@ -19,19 +22,25 @@ fn cell_under(event: PointerEvent) -> Cell? {
 
 pub fn press(event: PointerEvent) {
   if event.button != 0 or event.ctrl { return }
-  @held_pointer = event.id
-  @target = cell_under(event)
+  @pointers_down.add(event.id)
+  @held_pointer = if @pointers_down.size == 1 { event.id } else { none }
+  move(event)
 }
 
-pub fn move(event: PointerEvent) { @target = cell_under(event) }
+pub fn move(event: PointerEvent) {
+  is_pinching = @held_pointer is none and not @pointers_down.is_empty()
+  @target = if is_pinching { none } else { cell_under(event) }
+}
 
 pub fn release(event: PointerEvent) {
+  _ = @pointers_down.swap_remove(event.id)
   if @held_pointer != event.id { return }
   @held_pointer = none
   if cell_under(event) is some(cell) { game.fling(cell) }
 }
 
-pub fn cancel() {
+pub fn cancel(event: PointerEvent) {
+  _ = @pointers_down.swap_remove(event.id)
   @held_pointer = none
   @target = none
 }

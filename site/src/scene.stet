@@ -21,8 +21,8 @@ pub view Scene() {
       on.pointerdown={aiming.press(event)}
       on.pointermove={aiming.move(event)}
       on.pointerup={aiming.release(event)}
-      on.pointercancel={aiming.cancel()}
-      on.pointerleave={aiming.cancel()}
+      on.pointercancel={aiming.cancel(event)}
+      on.pointerleave={aiming.cancel(event)}
       on.keydown={aiming.press_key(event, backdrop.is_upright)}
     ></canvas>
     if game.is_catching_up {
