@@ -23,3 +23,9 @@ test "pressing things at random breaks nothing" {
   set_time_limit(5m)
   open_game().run_random_steps(40)
 }
+
+test "on a phone that's held sideways, the whole creek fits on the screen" {
+  tab = open_game()
+  tab.resize(844, 390)
+  expect tab.bounding_box(css("#surface")).height < 390.0
+}
