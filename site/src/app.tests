@@ -1,3 +1,4 @@
+import random
 import test_tabs { css }
 import ./helpers { open_game, text_of, throw }
 
@@ -28,4 +29,19 @@ test "on a phone that's held sideways, the whole creek fits on the screen" {
   tab = open_game()
   tab.resize(844, 390)
   expect tab.bounding_box(css("#surface")).height < 390.0
+}
+
+// A finger on the creek aims and throws, so it has to scroll by some other part of the page.
+test "in a window of any shape, the creek keeps its own and leaves room to scroll by" {
+  set_time_limit(5m)
+  var rng = random.new(1)
+  tab = open_game()
+  for _ in 0..30 {
+    (width, height) = (320 + rng.below(900), 280 + rng.below(600))
+    tab.resize(width, height)
+    creek = tab.bounding_box(css("#surface"))
+    expect creek.height <= F64(height - 60) and not tab.overflows_horizontally(css("html"))
+    (length, breadth) = (max(creek.width, creek.height), min(creek.width, creek.height))
+    expect length >= 200.0 and (length / breadth).is_near(80.0 / 44.0, 0.01)
+  }
 }
