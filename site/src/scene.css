@@ -38,6 +38,11 @@ p { position: absolute; margin: 0; color: white; pointer-events: none }
 .banks::before { content: "•••" }
 .needed::before { content: "– –"; font-weight: 900; color: #ff9d7a }
 
+/* A finger on the creek can't scroll, so the creek must never fill the window. */
+@media (max-height: 40rem) {
+  .creek { width: min(100%, 75svh * 80 / 44); margin-inline: auto }
+}
+
 /* On a phone the creek runs down the screen. */
 @media (max-width: 40rem) and (orientation: portrait) {
   .creek { aspect-ratio: 44 / 80; width: min(100%, 38svh); margin-inline: auto }
