@@ -37,6 +37,15 @@ pub type Silt {
     @at_start == old @at_start and @washed_in >= old @washed_in and @washed_out >= old @washed_out
   }
   claim every method { nothing_floats_upstream(old self, self) }
+  // There's one way in at the top, and one way out at the bottom.
+  claim every method except [wash_in] { @washed_in == old @washed_in }
+  claim every method except [wash_out] { @washed_out == old @washed_out }
+  // Any other move, such as lifting or dropping, leaves each grain in its own cell.
+  claim every method except [heap, wash_in, wash_out, carry, slide] {
+    every cell in 0..cell_count {
+      @bed[cell] + @afloat[cell] == (old @bed)[cell] + (old @afloat)[cell]
+    }
+  }
 
 pub fn Silt.new(take bed: List<Grains>) -> Silt {
   require bed.size == cell_count
@@ -64,6 +73,8 @@ pub spec fn nothing_floats_upstream(before: Silt, after: Silt) -> Bool {
 
 // Adds thrown mud to the ground.
 pub fn Silt.heap(edit self, cell: Cell, grains: Grains) {
+  claim @afloat == old @afloat
+
   @bed[cell] += grains
   @thrown += grains
 }
@@ -71,6 +82,7 @@ pub fn Silt.heap(edit self, cell: Cell, grains: Grains) {
 pub fn Silt.wash_in(edit self, cell: Cell, grains: Grains) {
   proved require column_of(cell) == 0
   claim @grains_from(1) == old @grains_from(1)
+  claim @afloat == (old @afloat).with_item_at(cell, old @afloat[cell] + grains)
 
   @afloat[cell] += grains
   @washed_in += grains
@@ -80,6 +92,7 @@ pub fn Silt.wash_in(edit self, cell: Cell, grains: Grains) {
 pub fn Silt.wash_out(edit self, cell: Cell, wanted: Grains) {
   proved require column_of(cell) == columns - 1
   claim @grains_from(columns - 1) == old @grains_from(columns - 1)
+  claim @afloat == (old @afloat).with_item_at(cell, max(0, old @afloat[cell] - wanted))
 
   grains = min(wanted, @afloat[cell])
   @afloat[cell] -= grains
@@ -105,6 +118,8 @@ pub fn Silt.carry(edit self, from: Cell, to: Cell, wanted: Grains) {
     cell == from or cell == to or @afloat[cell] == (old @afloat)[cell]
   }
 
+  claim @afloat[to] == old @afloat[to] + min(wanted, old @afloat[from])
+
   grains = min(wanted, @afloat[from])
   @afloat[from] -= grains
   @afloat[to] += grains
@@ -117,6 +132,7 @@ pub fn Silt.slide(edit self, from: Cell, to: Cell, wanted: Grains) {
   claim @bed == (old @bed)
     .with_item_at(from, old @bed[from] - wanted)
     .with_item_at(to, old @bed[to] + wanted)
+  claim @afloat == old @afloat
 
   grains = min(wanted, @bed[from])
   @bed[from] -= grains
