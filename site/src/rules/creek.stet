@@ -52,9 +52,11 @@ pub type Creek {
   // The creek at the start, and after each tick since. Only proofs keep this.
   pub readonly history: ProofOnly<List<Stage>>,
 }
-  claim @first_bed.size == cell_count and @turf.size == cell_count
+  claim @first_bed.size == cell_count and @turf.size == cell_count and @mud.size == cell_count
   // Turf is never above the ground, so there's no grass in open water.
   claim every cell in 0..cell_count { @turf[cell] <= min(@silt.bed[cell], @first_bed[cell]) }
+  // Nor is mud, which the page would paint as dry land where there's water.
+  claim every cell in 0..cell_count { @mud[cell] <= @silt.bed[cell] }
   // Grass that has been washed away doesn't come back.
   claim every method {
     every cell in 0..cell_count { @turf[cell] <= (old @turf)[cell] }
