@@ -101,6 +101,15 @@ test "a cloud of silt keeps pace with steady water, and no grain gains two colum
   }
 }
 
+// README.md asks the owner whether this should stay.
+test "in one tick, silt strays one row toward the far bank, and several toward the near one" {
+  var creek = flume()
+  creek.silt.wash_in(cell_at(0, 22), 100_000)
+  creek.tick(Water { muddiness: 0.0 })
+  by_row = creek.silt.afloat.chunks(columns).map(row => row.sum())
+  expect by_row[20..29] == [0, 7500, 85_562, 6418, 480, 38, 2, 0, 0]
+}
+
 // Runs muddy water down the flume at this speed, and returns the least and most that a cell gained.
 fn gains_at(speed: F64) -> (Int?, Int?) {
   var creek = flume()

@@ -1,3 +1,4 @@
+import random
 import ./grid { cell_at, cell_count }
 
 fn Season.play(edit self, target: Cell) {
@@ -78,4 +79,23 @@ test "the island is judged only after 420 ticks of flood, which rises 40 grains 
   expect season.outcome() is not none
   expect (levels[0], levels[104], levels[209], levels[314], levels[419])
     == (120, 150, 160, 150, 120)
+}
+
+// No proof covers the water's speeds, or rules out a panic. A speed that isn't a number would be
+// neither fast nor slow, and the creek would quietly stop changing.
+test "wherever the mud is thrown, the season ends and the water keeps a sane speed" {
+  set_time_limit(5m)
+  seed = each(0..6)
+  var rng = random.new(seed), season = Season(Reach.all[seed % 3])
+
+  // Half of these seasons scatter their mud, and half keep to a narrow band, as if to dam the
+  // creek.
+  spread = if seed < 3 { 80 } else { 4 }
+  first = rng.below(81 - spread)
+  while season.phase is :aiming {
+    season.play(cell_at(first + rng.below(spread), rng.below(44)))
+    for cell in 0..cell_count { expect season.creek.current.speed(cell) < 2.0 }
+  }
+
+  expect season.outcome() is not none
 }
