@@ -13,6 +13,17 @@ one has only been tried in Chromium.
     stet prove
     stet release        # writes the site to site/dist
 
+## Open questions
+
+- **Should silt move only once in a tick?** A grain that strays toward the near bank moves again, so
+  it can cross several rows, and floating silt runs about 8% faster than the water. Holding it to one
+  move made twelve trial islands 1 to 27 square feet larger, so the goals would want retuning.
+- **Should the current wear away dry ground?** A trickle passes through dry ground, and lifts silt if
+  it's fast. That's how a dam is breached, but it also takes the odd grain from a dry shore. The
+  alternative is water that backs up and spills over.
+- **Is a patch an island if it meets a bank at a corner, or runs off the end of the picture?** Today
+  it is. Refusing either would turn some wins into losses.
+
 ## Playing
 
 - **Throw** by clicking the water, or slide a finger to aim and let go. A second finger calls the
@@ -37,10 +48,12 @@ The creek is 80 cells by 44, and a cell is a square foot. The water runs in tick
   target. In the morning only a throw at grass is refused, and open water is never grass. A refused
   throw changes nothing.
 - **Only fast water lifts silt, and only slow water drops it.** Over a whole tick, slides apart, a
-  cell loses ground only if its water is fast, and gains only if it's slow.
+  cell loses ground only if its water is fast, and gains only if it's slow. The trickle through
+  dry ground counts as water.
 - **Only steep ground slides,** whatever the water's speed, and only down to the cell beside it. No
   tick changes the backs of the banks.
-- **Silt never floats upstream,** and is carried one cell at a time.
+- **Silt never floats upstream,** and each move takes it only to the next cell. No proof limits how
+  many moves it makes in a tick.
 - **The island is judged only after the whole flood.** By then all twenty mudballs are thrown, every
   day has run all its ticks in its own weather, and the flood has risen 40 grains and fallen back.
 - **The time-lapse's frames are the season that was played:** the first ground, and then the ground
@@ -59,12 +72,14 @@ only tested:
 - The water's behavior: the same amount passes every column of a deep channel, fast water does lift
   silt and slow water does drop it, and floating silt keeps pace with the water, at no more than a
   column a tick. A lump gathers a bar, a dam is breached, and the flood wears islands down.
-- That the meadow refuses a throw, and that every stretch can be won.
+- That the meadow refuses a throw, that every stretch can be won, and that seasons of random throws
+  run to their end.
+- That a season comes back, grain for grain, after a reload or in a new tab.
 - All that the page does and shows, including that it keeps the water running. Tests throw by pointer,
   finger and keys, and read back the figures, the chart and pixels of the canvas. They play seasons
   that end with room to spare, exactly enough, one square foot short, far short and with no island.
   They measure the oval as it's painted, and read every frame's caption as the time-lapse plays, and
-  the ground in five frames.
+  the ground in five frames. They try touches with several fingers, and windows of many shapes.
 
 Outside the search for the island, it isn't proved that nothing panics. An index or a sum that the
 compiler can't show to be safe is checked at run time.
