@@ -13,17 +13,6 @@ one has only been tried in Chromium.
     stet prove
     stet release        # writes the site to site/dist
 
-## Open questions
-
-- **Should silt move only once in a tick?** A grain that strays toward the near bank moves again, so
-  it can cross several rows, and floating silt runs about 8% faster than the water. Holding it to one
-  move made twelve trial islands 1 to 27 square feet larger, so the goals would want retuning.
-- **Should the current wear away dry ground?** A trickle passes through dry ground, and lifts silt if
-  it's fast. That's how a dam is breached, but it also takes the odd grain from a dry shore. The
-  alternative is water that backs up and spills over.
-- **Is a patch an island if it meets a bank at a corner, or runs off the end of the picture?** Today
-  it is. Refusing either would turn some wins into losses.
-
 ## Playing
 
 - **Throw** by clicking the water, or slide a finger to aim and let go. A second finger calls the
@@ -35,6 +24,34 @@ one has only been tried in Chromium.
 - The browser keeps your best island on each, and your season until you start another. Leave during
   a day or the flood, and you come back to the end of it. Each tab has its own season, and a new tab
   takes up the one that was played last.
+
+## Wishes
+
+Each stretch offers free play, which is the default, and two wishes, in which the current has to bring
+the island to a marked spot. Places are (column, row), from 0 at the upstream end and the far bank.
+
+| Stretch | Wish | Stakes | Buoy |
+|-|-|-|-|
+| Cattail Pool | The Long Tail | (66, 17) | |
+| Cattail Pool | Stem to Stern | (8, 23), (68, 19) | |
+| Heron Bend | Against the Stream | (8, 26) | |
+| Heron Bend | The Front Door | (64, 17) | (44, 20) |
+| Mink Narrows | Below the Neck | (72, 25) | (40, 22) |
+| Mink Narrows | In the Neck | (40, 18) | |
+
+- **Every wish is open from the start.** Choosing another, or free play, starts a new season, and asks
+  first if one is under way. Choosing another stretch starts free play. "Start over" and "Play again"
+  keep the wish.
+- **Each stake is roped off.** A throw within five columns and five rows of it is refused and costs
+  nothing, so no mudball drops a grain within three. A buoy has no rope. None of them affects the
+  water.
+- **A stake is met** when its cell is part of the island that counts, **and a buoy** when its cell is
+  under water at the morning's level. The time-lapse judges each frame at that level too.
+- **A wish is granted** exactly when, after the whole flood, the lodge is built and every stake and
+  buoy is met. Otherwise the verdict gives every reason why not.
+- **The browser marks each wish that's been granted,** and a later failure never removes the mark. Any
+  season counts toward its stretch's best island. A saved season comes back with its wish, and one
+  that was saved before there were wishes is free play.
 
 ## The rules
 
@@ -86,13 +103,16 @@ compiler can't show to be safe is checked at run time.
 
 No test listens to the sound. The water is a game's model, with wakes but no eddies.
 
-Where the brief is silent, the page decides:
+Where the brief is silent, these are the rules:
 
 - The creek swells each day and falls by morning. Ground is dry if it reaches the morning's level.
 - Cells are connected by their sides, and not by their corners. A pond in an island doesn't count.
-- A bank is all the dry ground that's joined to a long edge of the picture. An island may run off
-  either end. Of two equal islands, the one that reaches nearer the far bank gets the lodge, or else
-  the one that does so farther upstream.
+- A bank is all the dry ground that's joined to a long edge of the picture. An island may meet a bank
+  at a corner, or run off either end. Of two equal islands, the one that reaches nearer the far bank
+  gets the lodge, or else the one that does so farther upstream.
+- Silt may move several times in a tick, so a grain that strays toward the near bank can cross several
+  rows.
+- A trickle passes through dry ground, and wears it away if it's fast. That's how a dam is breached.
 - A throw at the grass is refused and costs nothing. Mud may be thrown on dry sand or mud. Grass
   that has been washed away doesn't come back.
 - It rains on days 4, 9, 13 and 17. The rules have no luck in them, so the same throws make the same
