@@ -6,6 +6,7 @@ import ./lodge { Outcome, outcome_for }
 import ./reaches { Reach }
 import ./silt { Grains }
 import ./weather { Weather, weather_on }
+import ./wishes { Wish, is_near_a_stake, is_offered, is_roped_off }
 
 pub const mudballs = 20
 pub const flood_day = mudballs + 1
@@ -27,6 +28,8 @@ pub data Snapshot {
 
 pub type Season {
   pub readonly creek: Creek,
+  // This is none in free play.
+  pub readonly wish: Wish?,
   pub readonly phase: Phase = :aiming,
   pub readonly day: Int = 1,
   pub readonly tick: Int = 0,
@@ -35,6 +38,7 @@ pub type Season {
   pub readonly island: List<Cell>,
   pub readonly snapshots: List<Frozen<Snapshot>>,
 }
+  claim is_offered(@wish, @creek.reach)
   // There's one throw a day, and all twenty are made before the flood.
   claim 1 <= @day <= flood_day and @throws.size <= mudballs
   claim @throws.size == if @phase is :aiming { @day - 1 } else { min(@day, mudballs) }
@@ -42,6 +46,7 @@ pub type Season {
   claim if @phase is :over { @day == flood_day }
   // No mud has been added but what was thrown.
   claim @creek.silt.thrown == @throws.size * mudball_grains
+  claim every target in @throws { not is_near_a_stake(@wish, target, 5) }
   // Whenever the water is at rest, the island is that of the ground as it stands.
   claim @phase is :flowing or @island == largest_island(@creek.silt.bed)
   // The creek has run every tick of every day so far, in order and in that day's weather.
@@ -61,6 +66,7 @@ pub type Season {
   // Nothing that has happened is ever rewritten.
   claim every method {
     @creek.reach == old @creek.reach
+      and @wish == old @wish
       and @creek.first_bed == old @creek.first_bed
       and (old @throws).is_prefix_of(@throws)
       and (old @snapshots).is_prefix_of(@snapshots)
@@ -105,12 +111,14 @@ spec fn shows(snapshot: Snapshot, history: [Stage], ticks: Int) -> Bool {
     and snapshot.island == largest_island(snapshot.bed)
 }
 
-pub fn Season.new(reach: Reach) -> Season {
+pub fn Season.new(reach: Reach, wish: Wish? = none) -> Season {
+  require is_offered(wish, reach)
   claim result.creek.reach == reach and result.phase is :aiming and result.throws.is_empty()
+  claim result.wish == wish
 
   creek = Creek(reach)
   island = largest_island(creek.silt.bed)
-  Season { snapshots: [snapshot_of(creek, 0, island)], creek, island }
+  Season { snapshots: [snapshot_of(creek, 0, island)], creek, wish, island }
 }
 
 // Only the flood's rise is recorded, since the daily one would make a time-lapse flicker.
@@ -122,15 +130,16 @@ fn snapshot_of(creek: Creek, day: Int, island: [Cell]) -> Frozen<Snapshot> {
 pub fn Season.weather(self) -> Weather { weather_on(@day) }
 pub fn Season.mudballs_left(self) -> Int { mudballs - @throws.size }
 
-// Mud on the grass would be wasted, so that throw is refused.
+// Mud on the grass would be wasted, and only the creek may build by a stake.
 pub fn Season.can_throw(self, target: Cell) -> Bool {
-  claim result == (@phase is :aiming and @creek.turf[target] < grass_line)
+  spec is_allowed = @phase is :aiming and not is_near_a_stake(@wish, target, 5)
+  claim result == (is_allowed and @creek.turf[target] < grass_line)
 
-  // Each morning, a throw at open water is taken, as is one wherever the creek first ran.
-  claim if @phase is :aiming and @creek.silt.bed[target] < waterline { result }
-  claim if @phase is :aiming and @creek.first_bed[target] < waterline { result }
+  // Each morning, a throw outside the ropes is taken at open water, or wherever the creek first ran.
+  claim if is_allowed and @creek.silt.bed[target] < waterline { result }
+  claim if is_allowed and @creek.first_bed[target] < waterline { result }
 
-  @phase is :aiming and not @creek.is_grassy(target)
+  @phase is :aiming and not @creek.is_grassy(target) and not is_roped_off(@wish, target)
 }
 
 pub fn Season.throw(edit self, target: Cell) {
@@ -140,6 +149,11 @@ pub fn Season.throw(edit self, target: Cell) {
       and has_landed_at(target, old @creek.silt, @creek.silt)
   } else {
     identical(self, old self)
+  }
+
+  // No mudball drops a grain within three columns and three rows of a stake.
+  claim every cell in 0..cell_count {
+    if is_near_a_stake(@wish, cell, 3) { @creek.silt.bed[cell] == (old @creek.silt.bed)[cell] }
   }
 
   if not @can_throw(target) { return }

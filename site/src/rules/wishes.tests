@@ -1,0 +1,52 @@
+import ./grid { cell_count }
+import ./season { Season }
+
+fn place_of(cell: Cell) -> Text { "({column_of(cell)}, {row_of(cell)})" }
+
+test "the wishes are those that the muskrat made, in order" {
+  rows = Wish.all.map(wish => {
+    stakes = wish.stakes.map(place_of).join(", ")
+    "{wish.reach.title} | {wish.title} | {stakes} | {wish.buoy.map(place_of) else "none"}"
+  })
+
+  expect rows == [
+    "Cattail Pool | The Long Tail | (66, 17) | none",
+    "Cattail Pool | Stem to Stern | (8, 23), (68, 19) | none",
+    "Heron Bend | Against the Stream | (8, 26) | none",
+    "Heron Bend | The Front Door | (64, 17) | (44, 20)",
+    "Mink Narrows | Below the Neck | (72, 25) | (40, 22)",
+    "Mink Narrows | In the Neck | (40, 18) | none",
+  ]
+}
+
+test "a throw inside the rope is refused and costs nothing, but free play takes it" {
+  (column, row) = each((66, 17), (61, 12), (71, 22))
+  var season = Season(:pool, wish: :long_tail)
+  season.throw(cell_at(column, row))
+  expect (season.phase, season.mudballs_left(), season.creek.silt.thrown) == (:aiming, 20, 0)
+  expect Season(:pool).can_throw(cell_at(column, row))
+}
+
+test "a throw just outside the rope is taken, and drops nothing within three of the stake" {
+  (column, row) = each((60, 17), (72, 22), (66, 23), (66, 11))
+  var season = Season(:pool, wish: :long_tail)
+  season.throw(cell_at(column, row))
+  expect season.mudballs_left() == 19
+  for right in -3..=3 {
+    for down in -3..=3 {
+      cell = cell_at(66 + right, 17 + down)
+      expect season.creek.silt.bed[cell] == season.creek.first_bed[cell]
+    }
+  }
+}
+
+test "each stake ropes off eleven cells by eleven, and a buoy none" {
+  wish = Wish.all[each(0..6)]
+  var roped = 0
+  for cell in 0..cell_count {
+    if is_roped_off(wish, cell) { roped += 1 }
+  }
+
+  expect roped == 121 * wish.stakes.size
+  if wish.buoy is some(buoy) { expect Season(wish.reach, wish: wish).can_throw(buoy) }
+}
