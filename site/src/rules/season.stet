@@ -5,6 +5,7 @@ import ./islands { largest_island }
 import ./lodge { Outcome, outcome_for }
 import ./reaches { Reach }
 import ./silt { Grains }
+import ./standing { Marker, WishOutcome, lists_the_standing, markers_of, wish_outcome_for }
 import ./weather { Weather, weather_on }
 import ./wishes { Wish, is_near_a_stake, is_offered, is_roped_off }
 
@@ -135,7 +136,8 @@ pub fn Season.can_throw(self, target: Cell) -> Bool {
   spec is_allowed = @phase is :aiming and not is_near_a_stake(@wish, target, 5)
   claim result == (is_allowed and @creek.turf[target] < grass_line)
 
-  // Each morning, a throw outside the ropes is taken at open water, or wherever the creek first ran.
+  // Each morning, a throw outside the ropes is taken at open water, or wherever the creek first
+  // ran.
   claim if is_allowed and @creek.silt.bed[target] < waterline { result }
   claim if is_allowed and @creek.first_bed[target] < waterline { result }
 
@@ -204,4 +206,53 @@ pub fn Season.outcome(self) -> Outcome? {
   }
 
   if @phase is :over { outcome_for(@island, @creek.reach.lodge_area) } else { none }
+}
+
+// The stakes and the buoy as they stood in a snapshot. Free play has none.
+pub fn Season.markers_in(self, snapshot: Snapshot) -> List<Marker> {
+  require snapshot.bed.size == cell_count
+  claim match @wish {
+    some(wish) => lists_the_standing(result, wish, snapshot.bed, snapshot.island)
+    none => result.is_empty()
+  }
+
+  markers_of(@wish else return [], snapshot.bed, snapshot.island)
+}
+
+// While the water runs, these keep pace with the island, which is found for each snapshot.
+pub fn Season.markers(self) -> List<Marker> {
+  claim if @phase is not :flowing and @wish is some(wish) {
+    lists_the_standing(result, wish, @creek.silt.bed, largest_island(@creek.silt.bed))
+  }
+
+  @markers_in(@snapshots[@snapshots.size - 1])
+}
+
+pub fn Season.wish_outcome(self) -> WishOutcome? {
+  spec bed = @creek.silt.bed
+  spec island = largest_island(bed)
+  claim (result is not none) == (@phase is :over and @wish is not none)
+
+  // It's granted exactly when the lodge is built, and every stake and buoy is met.
+  claim if @phase is :over and @wish is some(wish) {
+    (result is some(:granted))
+      == (island.size >= wish.reach.lodge_area
+        and (every stake in wish.stakes { island.has(stake) })
+        and (if wish.buoy is some(buoy) { bed[buoy] < waterline }))
+  }
+
+  // Otherwise every reason is given, and no other.
+  claim if result is some(:denied(reasons)) {
+    short = @creek.reach.lodge_area - island.size
+    (if short > 0 { reasons.missing == short } else { reasons.missing is none })
+      and reasons.unmet == @markers().filter(marker => marker.standing is not :on_island | :afloat)
+  }
+
+  // No wish is granted before the flood has tried it, or with a stake under water.
+  claim if result is some(:granted) and @wish is some(wish) {
+    ends_with_the_flood(@creek.history) and every stake in wish.stakes { bed[stake] >= waterline }
+  }
+
+  if @wish is none { return none }
+  wish_outcome_for(try @outcome(), @markers())
 }
