@@ -13,7 +13,7 @@ html, body { background: light-dark(#f5efdf, #171d1b) }
 /* The page is as wide as it can be while the whole creek and its controls fit the window. */
 main {
   display: grid;
-  grid-template-columns: minmax(0, 1fr) 17rem;
+  grid-template: "header header" "play wishes" "play aside" 1fr / minmax(0, 1fr) 17rem;
   gap: 0.75rem 1.25rem;
   max-width: max(60rem, (100svh - 16.5rem) * 80 / 44 + 21.25rem);
   margin-inline: auto;
@@ -33,6 +33,8 @@ main > footer { grid-column: 1 / -1; font-size: 0.85rem }
 
 h1 { font-size: clamp(1.6rem, 3vw, 2.2rem); color: light-dark(#4f3522, #efdfb0) }
 
+.play { grid-area: play }
+aside { grid-area: aside }
 .play, aside { display: grid; grid-template-columns: minmax(0, 1fr); align-content: start; gap: 0.75rem }
 
 .card { padding: 0.9rem 1rem; background: var(--paper) }
@@ -44,7 +46,7 @@ button:not(.primary, .danger, .ghost) { background: var(--paper); box-shadow: 0 
 button[aria-pressed="true"]:not(.ghost) { background: var(--primary); color: var(--primary-foreground) }
 
 @media (max-width: 56rem) {
-  main { grid-template-columns: minmax(0, 1fr); padding: 0.75rem }
+  main { grid-template: "header" "wishes" "play" "aside" / minmax(0, 1fr); padding: 0.75rem }
   #advice { min-height: 2lh }
   #spot { width: 100%; min-height: 1lh }
 }

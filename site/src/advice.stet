@@ -3,6 +3,7 @@ import ./rules/creek { Creek, fast, slow }
 import ./rules/grid { Cell, waterline }
 import ./rules/lodge { Outcome }
 import ./rules/season { Season, flood_day, mudballs }
+import ./rules/wishes { Wish }
 
 pub fn describe_spot(creek: Creek, cell: Cell) -> Text {
   if creek.is_grassy(cell) { return "Grass. Mud would be wasted here." }
@@ -40,6 +41,7 @@ pub fn advice_for(season: Season) -> Text {
     return "Rain today. The creek will run high and muddy, and pile the sand higher."
   }
 
+  if season.day == 1 and season.wish is some(wish) { return explanation_of(wish) }
   tip_on(season.day)
 }
 
@@ -52,6 +54,15 @@ fn has_lost_ground(season: Season) -> Bool {
 table farewell(outcome: Outcome) -> Str {
   :built(_) => "Dry feet at last, and water on every side. Thank you!"
   :short(_) => "Not this year. Try short rows of lumps across the stream, one behind another, with gaps for sand."
+}
+
+table explanation_of(wish: Wish) -> Str {
+  :long_tail      => "I wish for an island that trails down to the stake. No mud may land inside its rope, so build upstream and let the sand drift in."
+  :stem_to_stern  => "I wish for one long island, from stake to stake. No mud may land inside the ropes, but sand gathers ahead of a lump as well as behind it."
+  :against_stream => "I wish for an island that reaches up to the stake. No mud may land inside its rope, but sand gathers ahead of a lump as well as behind it."
+  :front_door     => "I wish for an island at the stake, with the buoy afloat by my front door. No mud may land inside the rope, so let the sand drift in."
+  :below_neck     => "I wish for an island at the stake below the narrows, with the buoy still afloat. No mud may land inside the rope, so let the sand drift in."
+  :in_neck        => "I wish for an island at the stake, where the creek is fiercest. No mud may land inside its rope, so shelter it from upstream."
 }
 
 table tip_on(day: Int) -> Str {

@@ -31,3 +31,14 @@ test "a jetty turns the channel into the island, and the advice notices the loss
   season = after([(44, 15), (44, 13), (44, 13), (44, 6), (44, 9), (44, 9)])
   expect advice_for(season).starts_with("The island has shrunk")
 }
+
+test "on day 1 the muskrat explains the wish, and then goes back to its tips" {
+  wish = Wish.all[each(0..6)]
+  var season = Season(wish.reach, wish: wish)
+  advice = advice_for(season)
+  expect advice.starts_with("I wish for") and advice.contains("stake") and advice.contains("rope")
+  expect advice.contains("buoy") == (wish.buoy is not none)
+  season.throw(cell_at(25, 22))
+  while season.phase is :flowing { season.flow() }
+  expect not advice_for(season).starts_with("I wish for")
+}

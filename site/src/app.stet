@@ -9,6 +9,7 @@ import ./panels/player { Player }
 import ./panels/reach_picker { ReachPicker }
 import ./panels/toolbar { Toolbar }
 import ./panels/verdict { Verdict }
+import ./panels/wish_picker { WishPicker }
 import ./scene { Scene }
 
 view Page() {
@@ -20,6 +21,7 @@ view Page() {
       </hgroup>
       <ReachPicker/>
     </header>
+    <WishPicker/>
     <div class="play">
       if game.outcome is some(outcome) { <Verdict outcome={outcome}/> } else { <Calendar/> }
       <Scene/>

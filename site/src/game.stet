@@ -5,6 +5,7 @@ import ./records
 import ./rules/grid { Cell }
 import ./rules/reaches { Reach }
 import ./rules/season { Season, mudballs }
+import ./rules/wishes { Wish }
 import ./sounds
 
 const ticks_a_second = 50.0
@@ -14,7 +15,7 @@ const hurried_pace = 4.0
 // A mudball in the air. Its progress runs from 0 to 1.
 pub data Flight { target: Cell, progress: F64 = 0.0 }
 
-pub var season = Season(diary.read_back().reach)
+pub var season = Season(diary.read_back().reach, wish: diary.read_back().wish)
 pub var flight: Flight? = none
 pub var is_hurried = false
 pub var shows_speeds = false
@@ -33,14 +34,14 @@ live yet_to_land = @backlog.size + if @flight is none { 0 } else { 1 }
 pub live mudballs_left = @season.mudballs_left() - @yet_to_land
 pub live is_under_way = @mudballs_left < mudballs and @outcome is none
 
-pub fn start(reach: Reach) {
-  @season = Season(reach)
+pub fn start(reach: Reach, wish: Wish?) {
+  @season = Season(reach, wish: wish)
   @flight = none
   @backlog = []
-  diary.write(Diary { reach })
+  diary.write(Diary { reach, wish })
 }
 
-pub action ask_to_start(reach: Reach) {
+pub action ask_to_start(reach: Reach, wish: Wish?) {
   skip if running
 
   if @is_under_way {
@@ -53,7 +54,7 @@ pub action ask_to_start(reach: Reach) {
     if not is_sure { return }
   }
 
-  start(reach)
+  start(reach, wish)
 }
 
 pub fn toggle_hurry() { @is_hurried = not @is_hurried }
@@ -62,7 +63,8 @@ pub fn toggle_speeds() { @shows_speeds = not @shows_speeds }
 pub fn fling(target: Cell) {
   if @is_ready and @season.can_throw(target) {
     @flight = Flight { target }
-    diary.write(Diary { reach: @season.creek.reach, throws: @season.throws + [target] })
+    throws = @season.throws + [target]
+    diary.write(Diary { reach: @season.creek.reach, wish: @season.wish, throws })
     sounds.whoosh()
   }
 }

@@ -2,7 +2,8 @@ import json
 import random
 import test_tabs { BrowserTab, becomes_true, css, wait }
 import ./helpers { by_the_rules, in_pairs, open_game, paint_at, play_to_flood, text_of, throw }
-import ./rules/grid { cell_at }
+import ./rules/grid { cell_at, column_of, row_of }
+import ./rules/plans { play_on, stern_one_grain_under, throws_of }
 
 with test_tabs
 
@@ -44,11 +45,18 @@ fn Sitting.start_on(edit self, reach: Reach) {
   @season = Season(reach)
 }
 
+fn Sitting.wish_for(edit self, wish: Wish) {
+  @tab.click(css("#{wish.name}"))
+  if not @season.throws.is_empty() { @tab.click("Give it up") }
+  @season = Season(wish.reach, wish: wish)
+}
+
 // The ledger would differ if one mudball had landed a cell away.
 fn Sitting.expect_shown(self) {
   wait_until_back(@tab)
   silt = @season.creek.silt
   expect text_of(@tab, ".reaches [aria-pressed=true] strong") == @season.creek.reach.title
+  expect text_of(@tab, ".wishes [aria-pressed=true]") == (@season.wish?.title else "Free play")
   expect text_of(@tab, "#day") == "Day {@season.throws.size + 1}"
   expect @tab.texts(css("#ledger dd"))[4..7]
     == [silt.bed.sum(), silt.afloat.sum(), silt.washed_out].map(grains => grains.with_commas())
@@ -119,6 +127,31 @@ test "a player who leaves during the flood, or after it, gets the verdict, recor
   expect text_of(tab, "#left") == "20 mudballs left" and text_of(tab, "#area") == "0 of 280 sq ft"
 }
 
+test "a season comes back with its wish, and its ropes" {
+  set_time_limit(5m)
+  var sitting = Sitting { tab: open_game(), season: Season(:pool) }
+  sitting.wish_for(:stem_to_stern)
+  sitting.tab.reload()
+  sitting.expect_shown()
+  for target in throws_of(stern_one_grain_under)[..7] {
+    sitting.lob(column_of(target), row_of(target))
+    wait(4500ms)
+  }
+
+  sitting.tab.reload()
+  sitting.expect_shown()
+  throw(sitting.tab, 68, 19)
+  expect text_of(sitting.tab, "#day") == "Day 8"
+  expect text_of(sitting.tab, "#left") == "13 mudballs left"
+}
+
+test "a season that was saved before there were wishes opens as free play" {
+  var saved = Season(:bend)
+  play_on(edit saved, [cell_at(64, 17), cell_at(8, 26)])
+  open_game().store(:local, "mudballs.latest_season", `{"reach":"bend","throws":[1424,2088]}`)
+  Sitting { tab: open_game(), season: saved }.expect_shown()
+}
+
 test "a saved season that makes no sense gives way to a fresh one" {
   set_time_limit(2m)
   saved = each(
@@ -127,6 +160,8 @@ test "a saved season that makes no sense gives way to a fresh one" {
     `{"reach": "pool", "throws": [3520]}`,
     `{"reach": "pool", "throws": [-1]}`,
     `{"reach": "pool", "throws": [0]}`,
+    `{"reach": "pool", "wish": "moon", "throws": [1790]}`,
+    `{"reach": "pool", "wish": "in_neck", "throws": [1790]}`,
     "\{\"reach\": \"pool\", \"throws\": [{List.filled(21, "1790").join(", ")}]}",
   )
   open_game().store(:local, "mudballs.latest_season", saved)

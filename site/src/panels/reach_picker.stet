@@ -12,7 +12,7 @@ pub view ReachPicker() {
       <button
         id={reach.name}
         aria-pressed={is_chosen}
-        on.click={if not is_chosen { game.ask_to_start(reach) }}
+        on.click={if not is_chosen { game.ask_to_start(reach, none) }}
       >
         <strong>
           {reach.title}

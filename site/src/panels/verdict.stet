@@ -18,9 +18,9 @@ pub view Verdict(outcome: Outcome) {
         ", and a lodge needs {reach.lodge_area}."
       </p>
     </div>
-    <button class="end" on.click={game.start(reach)}>"Play again"</button>
+    <button class="end" on.click={game.start(reach, game.season.wish)}>"Play again"</button>
     if outcome is :built(_) and Reach.all.get(Int(reach) + 1) is some(next) {
-      <button class="primary" on.click={game.start(next)}>"On to {next.title}"</button>
+      <button class="primary" on.click={game.start(next, none)}>"On to {next.title}"</button>
     }
   </div>
 }

@@ -1,0 +1,37 @@
+// Chooses between free play and this stretch's wishes.
+import ../game
+import ../rules/wishes { Wish }
+
+pub view WishPicker() {
+  <div class="wishes">
+    <div role="group" aria-label="Wish">
+      <Choice wish={none}/>
+      for wish in Wish.all.filter(wish => wish.reach == game.season.creek.reach) {
+        <Choice wish={wish}/>
+      }
+    </div>
+    <p id="goal" class="muted">{goal_of(game.season.wish)}</p>
+  </div>
+}
+
+view Choice(wish: Wish?) {
+  is_chosen = wish == game.season.wish
+
+  <button
+    id={wish?.name else "free_play"}
+    aria-pressed={is_chosen}
+    on.click={if not is_chosen { game.ask_to_start(game.season.creek.reach, wish) }}
+  >
+    {wish?.title else "Free play"}
+  </button>
+}
+
+fn goal_of(wish: Wish?) -> Str {
+  chosen = wish else return "Build anywhere, or pick a wish."
+  if chosen.buoy is not none { return "Reach the stake, and keep the buoy afloat." }
+  if chosen.stakes.size > 1 {
+    "Reach both stakes with one island."
+  } else {
+    "Bring the island to the stake."
+  }
+}
