@@ -3,6 +3,7 @@ import ./rules/creek { Creek, fast, slow }
 import ./rules/grid { Cell, waterline }
 import ./rules/lodge { Outcome }
 import ./rules/season { Season, flood_day, mudballs }
+import ./rules/standing { Marker, Standing }
 import ./rules/wishes { Wish }
 
 pub fn describe_spot(creek: Creek, cell: Cell) -> Text {
@@ -15,6 +16,22 @@ pub fn describe_spot(creek: Creek, cell: Cell) -> Text {
   if speed > fast { return "Fast water, {deep}. It lifts silt." }
   if speed < slow { return "Slow water, {deep}. It drops silt." }
   "Steady water, {deep}. It carries silt by."
+}
+
+pub fn name_of(marker: Marker, wish: Wish) -> Str {
+  if marker.is_buoy() { return "Buoy" }
+  if wish.stakes.size == 1 { return "Stake" }
+  if marker.cell == wish.stakes[0] { "Upstream stake" } else { "Downstream stake" }
+}
+
+pub fn describe_standing(standing: Standing) -> Text {
+  match standing {
+    :on_island => "on the island"
+    :off_island => "dry, but not on the island"
+    :under_water(grains) => "{grains.with_noun("grain", "grains")} under water"
+    :afloat => "afloat"
+    :aground => "aground"
+  }
 }
 
 pub fn advice_for(season: Season) -> Text {

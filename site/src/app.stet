@@ -7,6 +7,7 @@ import ./panels/island_meter { IslandMeter }
 import ./panels/ledger { Ledger }
 import ./panels/player { Player }
 import ./panels/reach_picker { ReachPicker }
+import ./panels/standing_list { StandingList }
 import ./panels/toolbar { Toolbar }
 import ./panels/verdict { Verdict }
 import ./panels/wish_picker { WishPicker }
@@ -24,6 +25,7 @@ view Page() {
     <WishPicker/>
     <div class="play">
       if game.outcome is some(outcome) { <Verdict outcome={outcome}/> } else { <Calendar/> }
+      <StandingList/>
       <Scene/>
       if game.season.phase is :over { <Player/> } else { <Toolbar/> }
     </div>

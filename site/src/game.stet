@@ -27,6 +27,7 @@ var backlog = diary.read_back().throws
 var ticks_due = 0.0
 
 pub live outcome = @season.outcome()
+pub live markers = @season.markers()
 pub live is_catching_up = not @backlog.is_empty()
 pub live is_ready = @season.phase is :aiming and @flight is none and not @is_catching_up
 

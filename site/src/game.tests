@@ -138,8 +138,10 @@ test "a season comes back with its wish, and its ropes" {
     wait(4500ms)
   }
 
+  standing = text_of(sitting.tab, "#standing li")
   sitting.tab.reload()
   sitting.expect_shown()
+  expect text_of(sitting.tab, "#standing li") == standing and standing.starts_with("Upstream stake")
   throw(sitting.tab, 68, 19)
   expect text_of(sitting.tab, "#day") == "Day 8"
   expect text_of(sitting.tab, "#left") == "13 mudballs left"

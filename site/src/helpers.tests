@@ -1,6 +1,10 @@
-import test_tabs { BrowserTab, TestColor, css, open_tab, wait }
+import json
+import test_tabs { BrowserTab, TestColor, becomes_true, css, open_tab, wait }
+import ./diary { Diary }
 import ./rules/grid { cell_at }
+import ./rules/plans { throws_of }
 import ./rules/season { Season }
+import ./rules/wishes { Wish }
 
 // Frames are costly to paint without a GPU, so these tests take few.
 pub fn open_game() -> BrowserTab {
@@ -71,4 +75,12 @@ pub fn by_the_rules(plan: fn(Int) -> (Int, Int)) -> Season {
   }
 
   season
+}
+
+// Opens a season as if it had been saved after this many days, which is quicker than playing it.
+pub fn resume(tab: BrowserTab, wish: Wish, plan: Str, days: Int = 20) {
+  saved = Diary { reach: wish.reach, wish, throws: throws_of(plan)[..days] }
+  tab.store(:session, "mudballs.season", json.encode(saved))
+  tab.reload()
+  expect becomes_true(6s, () => not tab.is_visible("Bringing back your season…"))
 }
