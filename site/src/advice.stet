@@ -6,6 +6,8 @@ import ./rules/season { Season, flood_day, mudballs }
 import ./rules/standing { Marker, Standing }
 import ./rules/wishes { Wish }
 
+pub const rope_warning = "Roped off. Only the creek may build this near a stake."
+
 pub fn describe_spot(creek: Creek, cell: Cell) -> Text {
   if creek.is_grassy(cell) { return "Grass. Mud would be wasted here." }
   depth = creek.water.level - creek.silt.bed[cell]

@@ -2,10 +2,14 @@
 import ./game
 import ./picture/point { Point }
 import ./rules/grid { Cell, cell_at, column_of, columns, nearest_cell, row_of, rows }
+import ./rules/wishes { is_roped_off }
 
 pub const first_target = cell_at(20, rows / 2)
 
 pub var target: Cell? = none
+
+pub live is_at_rope = @target is some(cell) and is_roped_off(game.season.wish, cell)
+pub live warns_of_rope = game.outcome is none and (@is_at_rope or keep_warning.running)
 
 var pointers_down = Set<Int>()
 
@@ -36,7 +40,16 @@ pub fn release(event: PointerEvent) {
   _ = @pointers_down.swap_remove(event.id)
   if @held_pointer != event.id { return }
   @held_pointer = none
-  if cell_under(event) is some(cell) { game.fling(cell) }
+  cell = cell_under(event) else return
+  if is_roped_off(game.season.wish, cell) { keep_warning() } else { keep_warning.stop() }
+  game.fling(cell)
+}
+
+// A finger's sight goes when it's lifted, so a tap would leave no time to read why it was refused.
+action keep_warning() {
+  restart if running
+
+  await sleep(2500ms)
 }
 
 pub fn cancel(event: PointerEvent) {

@@ -117,3 +117,48 @@ test "a touch spends a mudball exactly when it's made with one finger" {
     expect text_of(tab, "#left") == "{left} mudballs left"
   }
 }
+
+const roped_off = "Roped off. Only the creek may build this near a stake."
+
+test "aiming inside a rope says why not, and a throw there costs nothing" {
+  tab = open_game()
+  tab.click("The Long Tail")
+  for (column, row) in [(60, 17), (72, 22), (66, 23)] {
+    aim(tab, column, row)
+    expect text_of(tab, "#spot").contains(" deep. ") and tab.count(css(".rope-warning")) == 0
+  }
+
+  for (column, row) in [(66, 17), (61, 12), (71, 22)] {
+    aim(tab, column, row)
+    expect text_of(tab, "#spot") == roped_off and text_of(tab, ".rope-warning") == roped_off
+    throw(tab, column, row)
+    expect text_of(tab, "#left") == "20 mudballs left"
+  }
+
+  throw(tab, 60, 17)
+  expect text_of(tab, "#left") == "19 mudballs left" and tab.count(css(".rope-warning")) == 0
+}
+
+test "the keys are stopped by a rope too" {
+  tab = open_game()
+  tab.click("Stem to Stern")
+  tab.focus(css("#surface"))
+  for key in ["shift+left", "left", "left", "enter"] { tab.press(key) }
+  expect text_of(tab, ".rope-warning") == roped_off and text_of(tab, "#left") == "20 mudballs left"
+  for key in ["right", "enter"] { tab.press(key) }
+  expect text_of(tab, "#left") == "19 mudballs left"
+}
+
+test "a finger inside a rope is told why not on the creek itself, and has time to read it" {
+  tab = open_game()
+  tab.resize(390, 800)
+  tab.click("The Long Tail")
+  box = tab.bounding_box(css("#surface"))
+  tab.finger_down(css("#surface"), box.width * 17.5 / 44.0, box.height * 66.5 / 80.0)
+  expect tab.bounding_box(css(".rope-warning")).overlaps(tab.bounding_box(css("#surface")))
+  tab.finger_up()
+  wait(2s)
+  expect text_of(tab, ".rope-warning") == roped_off and text_of(tab, "#left") == "20 mudballs left"
+  wait(1s)
+  expect tab.count(css(".rope-warning")) == 0
+}

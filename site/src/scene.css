@@ -21,6 +21,18 @@ p { position: absolute; margin: 0; color: white; pointer-events: none }
   text-shadow: 0 1px 8px #0d3947;
 }
 
+/* In a wish, words go where there's never a rope or a buoy. */
+.has-wish .invitation, .rope-warning { inset: 60% 22% auto }
+
+.rope-warning {
+  width: fit-content;
+  margin-inline: auto;
+  padding: 0.3em 0.8em;
+  border-radius: 10px;
+  background: rgb(20 34 28 / 0.8);
+  text-align: center;
+}
+
 .legend {
   inset: 0.6rem 0.6rem auto auto;
   display: flex;
@@ -46,5 +58,6 @@ p { position: absolute; margin: 0; color: white; pointer-events: none }
 /* On a phone the creek runs down the screen. */
 @media (max-width: 40rem) and (orientation: portrait) {
   .creek { aspect-ratio: 44 / 80; width: min(100%, 38svh); margin-inline: auto }
+  .has-wish .invitation, .rope-warning { inset: 22% 12% auto }
   .legend { inset: auto 0.4rem 0.4rem; font-size: 0.75rem }
 }

@@ -1,5 +1,6 @@
 // The creek on the page, as one canvas over another.
 import browser
+import ./advice { rope_warning }
 import ./aiming
 import ./game
 import ./rules/season { mudballs }
@@ -8,7 +9,7 @@ import ./scene/surface
 import ./timelapse
 
 pub view Scene() {
-  <div class="creek">
+  <div class="creek" class.has-wish={game.season.wish is not none}>
     <canvas id="ground" aria-hidden="true" on.mount={await backdrop.keep_painted(element)}></canvas>
     <canvas
       id="surface"
@@ -27,6 +28,9 @@ pub view Scene() {
     ></canvas>
     if game.is_catching_up {
       <p class="invitation">"Bringing back your season…"</p>
+    } else if aiming.warns_of_rope {
+      // On a phone, the words under the creek are out of sight.
+      <p class="rope-warning" role="alert">{rope_warning}</p>
     } else if game.mudballs_left == mudballs {
       <p class="invitation">"Click or tap the water to lob a mudball"</p>
     }

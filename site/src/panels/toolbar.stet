@@ -1,6 +1,6 @@
 // What's under the sight, and the buttons that change how the creek is watched.
 import icons { Icon }
-import ../advice { describe_spot }
+import ../advice { describe_spot, rope_warning }
 import ../aiming
 import ../game
 import ../sounds
@@ -26,7 +26,11 @@ pub view Toolbar() {
       <Icon name={if sounds.is_muted { icons.volume_x } else { icons.volume_2 }}/>
     </button>
     <p id="spot" class="end muted">
-      if aiming.target is some(cell) { {describe_spot(game.season.creek, cell)} }
+      if aiming.is_at_rope {
+        {rope_warning}
+      } else if aiming.target is some(cell) {
+        {describe_spot(game.season.creek, cell)}
+      }
     </p>
   </div>
 }
