@@ -3,7 +3,7 @@ import ./rules/creek { Creek, fast, slow }
 import ./rules/grid { Cell, waterline }
 import ./rules/lodge { Outcome }
 import ./rules/season { Season, flood_day, mudballs }
-import ./rules/standing { Marker, Standing }
+import ./rules/standing { Marker, Reasons, Standing, WishOutcome }
 import ./rules/wishes { Wish }
 
 pub const rope_warning = "Roped off. Only the creek may build this near a stake."
@@ -36,8 +36,19 @@ pub fn describe_standing(standing: Standing) -> Text {
   }
 }
 
+pub fn describe_reasons(reasons: Reasons, wish: Wish) -> Text {
+  var sentences = List<Text>()
+  if reasons.missing is some(missing) { sentences.push("The lodge is {missing} sq ft short.") }
+  for marker in reasons.unmet {
+    name = name_of(marker, wish).lower_ascii()
+    sentences.push("The {name} is {describe_standing(marker.standing)}.")
+  }
+
+  sentences.join(" ")
+}
+
 pub fn advice_for(season: Season) -> Text {
-  if season.outcome() is some(outcome) { return farewell(outcome) }
+  if season.outcome() is some(outcome) { return farewell(outcome, season.wish_outcome()) }
   if season.day == flood_day {
     return "Here comes the flood! Only what's dry after it will count."
   }
@@ -70,9 +81,11 @@ fn has_lost_ground(season: Season) -> Bool {
   before.island.size >= 20 and 3 * season.island.size < 2 * before.island.size
 }
 
-table farewell(outcome: Outcome) -> Str {
-  :built(_) => "Dry feet at last, and water on every side. Thank you!"
-  :short(_) => "Not this year. Try short rows of lumps across the stream, one behind another, with gaps for sand."
+table farewell(outcome: Outcome, wish: WishOutcome?) -> Str {
+  :built(_) | some(:granted) => "Dry feet at last, and just where I wished. Thank you!"
+  :built(_) | some(:denied(_)) => "It's a fine lodge, but not quite the island I wished for. Shall we try again?"
+  :built(_) | none => "Dry feet at last, and water on every side. Thank you!"
+  :short(_) | _ => "Not this year. Try short rows of lumps across the stream, one behind another, with gaps for sand."
 }
 
 table explanation_of(wish: Wish) -> Str {

@@ -27,6 +27,8 @@ var backlog = diary.read_back().throws
 var ticks_due = 0.0
 
 pub live outcome = @season.outcome()
+pub live wish_outcome = @season.wish_outcome()
+pub live is_granted = @wish_outcome is some(:granted)
 pub live markers = @season.markers()
 pub live is_catching_up = not @backlog.is_empty()
 pub live is_ready = @season.phase is :aiming and @flight is none and not @is_catching_up
@@ -115,7 +117,9 @@ fn flow(seconds: F64) {
     @season.flow()
   }
 
-  if @season.phase is :over { sounds.finale(@outcome is some(:built(_))) }
+  if @season.phase is :over {
+    sounds.finale(if @season.wish is none { @outcome is some(:built(_)) } else { @is_granted })
+  }
 }
 
 // A season that was left during the flood ends as the page catches up.

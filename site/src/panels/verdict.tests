@@ -1,8 +1,12 @@
 import test_tabs { BrowserTab, css, wait }
 import ../helpers {
-  by_the_rules, color_of, in_pairs, open_game, paint_at, play_to_flood, text_of, throw,
+  by_the_rules, color_of, in_pairs, open_game, paint_at, play_to_flood, resume, text_of, throw,
 }
 import ../rules/grid { Cell, cell_count, column_of, row_of }
+import ../rules/plans {
+  below_neck_two_short, door_joined_to_bank, door_silted_up, granting, stern_one_grain_under,
+  tail_cut_off,
+}
 
 with test_tabs
 
@@ -133,4 +137,73 @@ test "an island that's one square foot short gets no lodge, and the whole page a
   expect text_of(tab, "#margin") == "1 short of a lodge"
   expect text_of(tab, "#verdict h2") == "No lodge: 1 sq ft short"
   expect tab.count(css(".filled.enough")) == 0 and tab.count(css("#pool svg")) == 0
+}
+
+test "a granted wish is announced, and leads on to the next in the table" {
+  set_time_limit(5m)
+  tab = open_game()
+  resume(tab, :stem_to_stern, granting(:stem_to_stern))
+  expect text_of(tab, "#verdict > *")
+    == "The wish is granted! | An island of 451 sq ft was left, and a lodge needs 240."
+  expect text_of(tab, "#standing li")
+    == "Upstream stake: on the island | Downstream stake: on the island"
+  expect text_of(tab, "#advice").contains("just where I wished") and tab.count(css(".granted")) == 1
+  expect text_of(tab, ".verdict button") == "Play again | Next wish: Against the Stream"
+  tab.click("Next wish: Against the Stream")
+  expect text_of(tab, "header [aria-pressed=true] strong") == "Heron Bend"
+  expect text_of(tab, ".wishes [aria-pressed=true]") == "Against the Stream"
+  expect text_of(tab, "#left") == "20 mudballs left"
+}
+
+test "the last wish has no next, and playing again keeps it" {
+  set_time_limit(5m)
+  tab = open_game()
+  resume(tab, :in_neck, granting(:in_neck))
+  expect text_of(tab, "#verdict h2") == "The wish is granted!"
+  expect text_of(tab, "#area") == "335 of 300 sq ft"
+    and text_of(tab, ".verdict button") == "Play again"
+  tab.click("Play again")
+  expect text_of(tab, ".wishes [aria-pressed=true]") == "In the Neck"
+  expect text_of(tab, "#left") == "20 mudballs left"
+}
+
+fn expect_denied(tab: BrowserTab, headline: Str, reasons: Str, standing: Str) {
+  expect text_of(tab, "#verdict h2") == headline and text_of(tab, "#reasons") == reasons
+  expect text_of(tab, "#standing li") == standing
+  expect text_of(tab, ".verdict button") == "Play again" and tab.count(css(".granted")) == 0
+}
+
+test "a lodge alone doesn't grant a wish, but its island counts as the stretch's best" {
+  set_time_limit(5m)
+  headline = "A lodge, but the wish isn't granted"
+  tab = open_game()
+  resume(tab, :stem_to_stern, stern_one_grain_under)
+  expect_denied(
+    tab,
+    headline,
+    "The downstream stake is 1 grain under water.",
+    "Upstream stake: on the island | Downstream stake: 1 grain under water",
+  )
+  expect text_of(tab, "#advice").contains("not quite the island I wished for")
+  resume(tab, :front_door, door_silted_up)
+  expect_denied(tab, headline, "The buoy is aground.", "Stake: on the island | Buoy: aground")
+  expect text_of(tab, ".reaches small") == "Best: 440 sq ft | Best: 310 sq ft | Pinched and fierce"
+}
+
+test "with no lodge, the verdict gives the shortfall and every other reason" {
+  set_time_limit(5m)
+  headline = "No lodge, and the wish isn't granted"
+  dry = "dry, but not on the island"
+  tab = open_game()
+  resume(tab, :below_neck, below_neck_two_short)
+  expect_denied(tab, headline, "The lodge is 2 sq ft short.", "Stake: on the island | Buoy: afloat")
+  resume(tab, :long_tail, tail_cut_off)
+  expect_denied(tab, headline, "The lodge is 86 sq ft short. The stake is {dry}.", "Stake: {dry}")
+  resume(tab, :front_door, door_joined_to_bank)
+  expect_denied(
+    tab,
+    headline,
+    "The lodge is 280 sq ft short. The stake is {dry}.",
+    "Stake: {dry} | Buoy: afloat",
+  )
 }
