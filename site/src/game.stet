@@ -127,4 +127,5 @@ task note_record {
   run while @season.phase is :over
 
   records.note(@season.creek.reach, @season.island.size)
+  if @is_granted and @season.wish is some(wish) { records.note_granted(wish) }
 }

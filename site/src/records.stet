@@ -1,7 +1,9 @@
-// The largest island that has outlasted the flood on each reach, kept in this browser.
+// The largest island that has outlasted the flood on each reach, and the wishes that have been
+// granted, kept in this browser.
 import json { Json }
 import storage
 import ./rules/reaches { Reach }
+import ./rules/wishes { Wish }
 
 data Records { best_areas: Map<Text, Int> = Map() }
 Records is Json
@@ -12,4 +14,16 @@ pub fn best_on(reach: Reach) -> Int? { @saved.value.best_areas.get(reach.name) }
 
 pub fn note(reach: Reach, area: Int) {
   @saved.change(it => it.best_areas[reach.name] = max(area, it.best_areas.get(reach.name) else 0))
+}
+
+data Grants { wishes: List<Wish> = [] }
+Grants is Json
+
+// These have their own slot, since a tab that still runs an older page would drop a new field.
+live grants = storage.slot("mudballs.grants", Grants {})
+
+pub fn was_granted(wish: Wish) -> Bool { @grants.value.wishes.has(wish) }
+
+pub fn note_granted(wish: Wish) {
+  @grants.change(it => if not it.wishes.has(wish) { it.wishes.push(wish) })
 }

@@ -3,6 +3,7 @@
 p { margin: 0.35rem 0 0; font-size: 0.85rem }
 
 button {
+  position: relative;
   flex: 1;
   min-width: 0;
   height: auto;
@@ -12,3 +13,6 @@ button {
   line-height: 1.2;
   white-space: normal;
 }
+
+.star { position: absolute; top: -0.4rem; right: -0.2rem; color: #8a6414 }
+.star svg { width: 1.15rem; height: 1.15rem; fill: #ffd24d }

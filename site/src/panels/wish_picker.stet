@@ -1,5 +1,7 @@
 // Chooses between free play and this stretch's wishes.
+import icons { Icon }
 import ../game
+import ../records
 import ../rules/wishes { Wish }
 
 pub view WishPicker() {
@@ -23,6 +25,9 @@ view Choice(wish: Wish?) {
     on.click={if not is_chosen { game.ask_to_start(game.season.creek.reach, wish) }}
   >
     {wish?.title else "Free play"}
+    if wish is some(offered) and records.was_granted(offered) {
+      <span class="star"><Icon name={icons.star} aria-label="Granted"/></span>
+    }
   </button>
 }
 

@@ -1,5 +1,6 @@
 import test_tabs { BrowserTab, css, wait }
-import ../helpers { open_game, text_of, throw }
+import ../helpers { open_game, resume, text_of, throw }
+import ../rules/plans { granting, stern_one_grain_under, tail_cut_off }
 
 with test_tabs
 
@@ -45,4 +46,34 @@ test "a season is only given up for another wish after asking, and starting over
   expect chosen(tab) == "Free play" and text_of(tab, "#left") == "20 mudballs left"
   throw(tab, 66, 17)
   expect text_of(tab, "#left") == "19 mudballs left"
+}
+
+fn marked(tab: BrowserTab) -> Text { text_of(tab, ".wishes button:has([aria-label=Granted])") }
+
+test "only a granted wish is marked, and the mark outlasts a later failure and a reload" {
+  set_time_limit(5m)
+  tab = open_game()
+  tab.store(:local, "mudballs.records", `{"best_areas": {"pool": 250, "bend": 279}}`)
+  resume(tab, :stem_to_stern, stern_one_grain_under)
+  expect marked(tab) == ""
+  resume(tab, :long_tail, granting(:long_tail))
+  expect marked(tab) == "The Long Tail"
+  resume(tab, :long_tail, tail_cut_off)
+  expect tab.count(css("#reasons")) == 1 and marked(tab) == "The Long Tail"
+  tab.click("Free play")
+  tab.reload()
+  expect marked(tab) == "The Long Tail"
+  expect text_of(tab, ".reaches small") == "Best: 472 sq ft | Best: 279 sq ft | Pinched and fierce"
+}
+
+test "two tabs that each grant a wish keep both marks" {
+  set_time_limit(5m)
+  (first, second) = (open_game(), open_game())
+  resume(first, :long_tail, granting(:long_tail), days: 19)
+  resume(second, :stem_to_stern, granting(:stem_to_stern), days: 19)
+  for tab in [first, second] { tab.click("Fast-forward") }
+  throw(first, 56, 25)
+  throw(second, 60, 25)
+  wait(6s)
+  for tab in [first, second] { expect marked(tab) == "The Long Tail | Stem to Stern" }
 }
