@@ -82,10 +82,10 @@ fn has_lost_ground(season: Season) -> Bool {
 }
 
 table farewell(outcome: Outcome, wish: WishOutcome?) -> Str {
-  :built(_) | some(:granted) => "Dry feet at last, and just where I wished. Thank you!"
+  :built(_) | some(:granted)   => "Dry feet at last, and just where I wished. Thank you!"
   :built(_) | some(:denied(_)) => "It's a fine lodge, but not quite the island I wished for. Shall we try again?"
-  :built(_) | none => "Dry feet at last, and water on every side. Thank you!"
-  :short(_) | _ => "Not this year. Try short rows of lumps across the stream, one behind another, with gaps for sand."
+  :built(_) | none             => "Dry feet at last, and water on every side. Thank you!"
+  :short(_) | _                => "Not this year. Try short rows of lumps across the stream, one behind another, with gaps for sand."
 }
 
 table explanation_of(wish: Wish) -> Str {

@@ -9,6 +9,7 @@ import ./rules/wishes { Wish, is_offered }
 
 pub data Diary { reach: Reach = :pool, wish: Wish? = none, throws: List<Cell> = [] }
   where throws.size <= mudballs and is_offered(wish, reach)
+
 Diary is Json
 
 // Each tab has its own, so that a reload never brings back another tab's season.

@@ -58,6 +58,6 @@ p { position: absolute; margin: 0; color: white; pointer-events: none }
 /* On a phone the creek runs down the screen. */
 @media (max-width: 40rem) and (orientation: portrait) {
   .creek { aspect-ratio: 44 / 80; width: min(100%, 38svh); margin-inline: auto }
-  .has-wish .invitation, .rope-warning { inset: 22% 12% auto }
+  .has-wish .invitation, .rope-warning { inset: 24% 20% auto }
   .legend { inset: auto 0.4rem 0.4rem; font-size: 0.75rem }
 }

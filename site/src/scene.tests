@@ -1,5 +1,7 @@
-import test_tabs { BrowserTab, css, wait }
-import ./helpers { aim, color_of, open_game, paint_of, pixel_of, text_of, throw }
+import test_tabs { BrowserTab, TestColor, css, wait }
+import ./helpers { aim, color_of, open_game, paint_of, pixel_of, resume, text_of, throw }
+import ./rules/grid { Cell, cell_at, column_of, row_of }
+import ./rules/plans { door_silted_up, played, tail_cut_off }
 
 with test_tabs
 
@@ -67,4 +69,78 @@ test "the fourth day's rain darkens the sky and muddies the water" {
   throw(tab, 50, 22)
   wait(2500ms)
   expect color_of(tab, 70, 2, canvas: "#surface").a > 20 and color_of(tab, 3, 22).r > clear.r
+}
+
+// The color this many cells to the right of a cell's middle and above it, on the screen.
+fn color_near(tab: BrowserTab, cell: Cell, right: F64, up: F64) -> TestColor {
+  box = tab.bounding_box(css("#surface"))
+  (along, across) = (F64(column_of(cell)) + 0.5, F64(row_of(cell)) + 0.5)
+  (x, y) = if box.height > box.width { (across, along) } else { (along, across) }
+  scale = max(box.width, box.height) / 80.0
+  tab.color_at(css("#surface"), (x + right) * scale, (y - up) * scale)
+}
+
+// A buoy rocks, so its pennant's white tick can pass over any one point of the green cloth.
+fn has_pennant(tab: BrowserTab, cell: Cell) -> Bool {
+  [(0.7, 4.1), (1.9, 3.6), (2.3, 3.6)].any(
+    ((right, up)) => is_green(color_near(tab, cell, right, up))
+  )
+}
+
+fn is_green(color: TestColor) -> Bool { color.a == 255 and color.g > max(color.r, color.b) + 50 }
+
+fn is_wood(color: TestColor) -> Bool { color.a == 255 and color.r > color.g > color.b }
+fn is_red(color: TestColor) -> Bool { color.a == 255 and color.r > color.g + 100 }
+
+test "a stake stands in its rope and a buoy has none, on a phone too, and free play has neither" {
+  set_time_limit(2m)
+  (stake, buoy) = (cell_at(64, 17), cell_at(44, 20))
+  tab = open_game()
+  if each(false, true) { tab.resize(390, 800) }
+  tab.click(css("#bend"))
+  for is_wish in [true, false] {
+    tab.click(if is_wish { "The Front Door" } else { "Free play" })
+    wait(500ms)
+    expect is_wood(color_near(tab, stake, 0.1, 1.0)) == is_wish and not has_pennant(tab, stake)
+    expect is_red(color_near(tab, buoy, 0.0, 0.2)) == is_wish and has_pennant(tab, buoy) == is_wish
+    for (right, up) in [(-5.5, -5.5), (-5.5, 5.5), (5.5, -5.5), (5.5, 5.5)] {
+      expect is_wood(color_near(tab, stake, right, up)) == is_wish
+      expect not is_wood(color_near(tab, buoy, right, up))
+    }
+  }
+}
+
+// Frame 91 is the flood's crest, when both are under its water.
+test "the time-lapse shows the stake and buoy as they stood, judged at the morning's level" {
+  set_time_limit(5m)
+  (stake, buoy) = (cell_at(64, 17), cell_at(44, 20))
+  snapshots = played(:front_door, door_silted_up).snapshots
+  expect snapshots[91].island.has(stake) and snapshots[91].bed[stake] < snapshots[91].level
+  expect 120 <= snapshots[91].bed[buoy] < snapshots[91].level
+
+  tab = open_game()
+  resume(tab, :front_door, door_silted_up)
+  for frame in [0, 20, 50, 70, 84, 91, 98] {
+    tab.type("Time-lapse", "{frame}")
+    wait(500ms)
+    is_afloat = snapshots[frame].bed[buoy] < 120
+    expect has_pennant(tab, stake) == snapshots[frame].island.has(stake)
+    expect has_pennant(tab, buoy) == is_afloat
+
+    // When it's aground, its tip lies to the right.
+    expect is_red(color_near(tab, buoy, 1.7, 0.38)) == not is_afloat
+  }
+}
+
+test "a stake loses its pennant when the flood cuts it off from the island" {
+  set_time_limit(5m)
+  tab = open_game()
+  resume(tab, :long_tail, tail_cut_off, days: 19)
+  wait(500ms)
+  expect has_pennant(tab, cell_at(66, 17))
+  throw(tab, 20, 23)
+  wait(13s)
+  tab.type("Time-lapse", "98")
+  wait(500ms)
+  expect not has_pennant(tab, cell_at(66, 17))
 }

@@ -15,6 +15,13 @@ pub live snapshot = if game.season.phase is :over {
   none
 }
 
+// The stakes and the buoy as they stood in the frame that's showing, or else as they stand now.
+pub live markers = if @snapshot is some(shown) {
+  game.season.markers_in(shown)
+} else {
+  game.markers
+}
+
 task begin_after_flood {
   restart on game.season.phase
 

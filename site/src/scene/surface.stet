@@ -2,6 +2,7 @@
 import browser
 import ../aiming
 import ../game
+import ../picture/markers { paint_marker, paint_rope }
 import ../picture/mudball
 import ../picture/pen { Pen }
 import ../picture/point { Point, middle_of }
@@ -31,7 +32,9 @@ pub fn animate(canvas: HTMLCanvasElement) {
 
     // Snapshots don't record the current.
     if timelapse.snapshot is none or timelapse.is_at_end { streaks.paint(pen, game.season.creek) }
+    for marker in timelapse.markers { paint_rope(pen, marker) }
     actor.paint(pen, clock)
+    for marker in timelapse.markers { paint_marker(pen, marker, clock) }
     paint_throw(pen, actor.muskrat.paws(), since_splash)
     paint_weather(pen, clock)
   }
