@@ -1,7 +1,7 @@
 import test_tabs { BrowserTab, TestColor, css, wait }
 import ./helpers { aim, color_of, open_game, paint_of, pixel_of, resume, text_of, throw }
 import ./rules/grid { Cell, cell_at, column_of, row_of }
-import ./rules/plans { door_silted_up, played, tail_cut_off }
+import ./rules/plans { door_silted_up, granting, played, tail_cut_off }
 
 with test_tabs
 
@@ -143,4 +143,30 @@ test "a stake loses its pennant when the flood cuts it off from the island" {
   tab.type("Time-lapse", "98")
   wait(500ms)
   expect not has_pennant(tab, cell_at(66, 17))
+}
+
+// Looks over the far bank, where nothing else is painted on this canvas.
+fn has_petals(tab: BrowserTab) -> Bool {
+  for column in 0..80 {
+    for row in 0..3 {
+      if color_of(tab, column, row, canvas: "#surface").a == 255 { return true }
+    }
+  }
+
+  false
+}
+
+test "petals fall when a wish is granted, and not for a lodge alone or in the next season" {
+  set_time_limit(5m)
+  tab = open_game()
+  for plan in [door_silted_up, granting(:front_door)] {
+    resume(tab, :front_door, plan)
+    tab.type("Time-lapse", "98")
+    wait(500ms)
+    expect has_petals(tab) == (plan != door_silted_up)
+  }
+
+  tab.click("Play again")
+  wait(500ms)
+  expect not has_petals(tab)
 }

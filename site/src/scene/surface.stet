@@ -5,6 +5,7 @@ import ../game
 import ../picture/markers { paint_marker, paint_rope }
 import ../picture/mudball
 import ../picture/pen { Pen }
+import ../picture/petals { paint_petals }
 import ../picture/point { Point, middle_of }
 import ../picture/screen
 import ../picture/water { Streaks, paint_rain }
@@ -37,6 +38,7 @@ pub fn animate(canvas: HTMLCanvasElement) {
     for marker in timelapse.markers { paint_marker(pen, marker, clock) }
     paint_throw(pen, actor.muskrat.paws(), since_splash)
     paint_weather(pen, clock)
+    if game.is_granted and timelapse.is_at_end { paint_petals(pen, clock) }
   }
 }
 
