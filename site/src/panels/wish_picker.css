@@ -14,5 +14,12 @@ button {
   white-space: normal;
 }
 
-.star { position: absolute; top: -0.4rem; right: -0.2rem; color: #8a6414 }
-.star svg { width: 1.15rem; height: 1.15rem; fill: #ffd24d }
+.star {
+  position: absolute;
+  inset: -0.5rem -0.25rem auto auto;
+  display: flex;
+  padding: 2px;
+  border-radius: 50%;
+  background: #ffd24d;
+  color: #4f3522;
+}
