@@ -12,6 +12,25 @@ test "the first screen says what to do, until it has been done" {
   expect tab.count(css(".invitation")) == 0
 }
 
+test "until the first throw, an arrow on the creek points downstream, clear of the other words" {
+  tab = open_game()
+  for (width, height) in [(1280, 800), (667, 375), (390, 800), (320, 568)] {
+    tab.resize(width, height)
+    sign = tab.bounding_box(css(".flow-sign"))
+    expect text_of(tab, ".flow-sign") == "The creek flows this way"
+    expect sign.overlaps(tab.bounding_box(css("#surface")))
+    expect not sign.overlaps(tab.bounding_box(css(".invitation")))
+
+    // The arrow lies along the creek, which runs down a phone that's held upright.
+    arrow = tab.bounding_box(css(".flow-sign path"))
+    expect (arrow.height > arrow.width) == (height > width)
+  }
+
+  tab.resize(1280, 800)
+  throw(tab, 20, 22)
+  expect tab.count(css(".flow-sign")) == 0
+}
+
 test "the page fits narrow windows" {
   tab = open_game()
   for width in [320, 700, 920] {

@@ -21,6 +21,20 @@ p { position: absolute; margin: 0; color: white; pointer-events: none }
   text-shadow: 0 1px 8px #0d3947;
 }
 
+.flow-sign {
+  inset: auto 0.6rem 0.6rem auto;
+  display: flex;
+  align-items: center;
+  gap: 0.4em;
+  padding-inline: 0.8em;
+  border-radius: 10px;
+  background: rgb(20 34 28 / 0.8);
+  font: italic 600 clamp(0.8rem, 1.3vw, 1.1rem) / 1.2 var(--font-heading);
+  text-shadow: 0 1px 8px #0d3947;
+}
+
+.flow-sign svg { width: 2.6em; fill: none; stroke: white; stroke-width: 3; stroke-linecap: round }
+
 /* In a wish, words go where there's never a rope or a buoy. */
 .has-wish .invitation, .rope-warning { inset: 60% 22% auto }
 
@@ -58,6 +72,8 @@ p { position: absolute; margin: 0; color: white; pointer-events: none }
 /* On a phone the creek runs down the screen. */
 @media (max-width: 40rem) and (orientation: portrait) {
   .creek { aspect-ratio: 44 / 80; width: min(100%, 38svh); margin-inline: auto }
-  .has-wish .invitation, .rope-warning { inset: 24% 20% auto }
+  .creek .invitation, .rope-warning { inset: 24% 20% auto }
+  .flow-sign { inset: 59% 0 auto; flex-direction: column; background: none }
+  .flow-sign svg { rotate: 90deg }
   .legend { inset: auto 0.4rem 0.4rem; font-size: 0.75rem }
 }

@@ -34,8 +34,18 @@ pub view Scene() {
     } else if game.mudballs_left == mudballs {
       <p class="invitation">"Click or tap the water to lob a mudball"</p>
     }
+    if game.mudballs_left == mudballs { <FlowSign/> }
     <Legend/>
   </div>
+}
+
+view FlowSign() {
+  <p class="flow-sign">
+    "The creek flows this way"
+    <svg viewBox="0 0 48 48" aria-hidden="true">
+      <path d="M3 24 q4 -6 8 0 t8 0 t8 0 q3 0 18 0 M35 14 l10 10 l-10 10"/>
+    </svg>
+  </p>
 }
 
 view Legend() {

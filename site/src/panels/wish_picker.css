@@ -1,4 +1,4 @@
-.wishes { grid-area: wishes }
+.wishes { grid-area: wishes; max-width: 27rem }
 [role="group"] { display: flex; gap: 0.4rem }
 p { margin: 0.35rem 0 0; font-size: 0.85rem }
 
