@@ -1,6 +1,6 @@
 // The words that help a player read the creek.
 import ./rules/creek { Creek, fast, slow }
-import ./rules/grid { Cell, waterline }
+import ./rules/grid { Cell, column_of, columns, waterline }
 import ./rules/lodge { Outcome }
 import ./rules/season { Season, flood_day, mudballs }
 import ./rules/standing { Marker, Reasons, Standing, WishOutcome }
@@ -48,7 +48,10 @@ pub fn describe_reasons(reasons: Reasons, wish: Wish) -> Text {
 }
 
 pub fn advice_for(season: Season) -> Text {
-  if season.outcome() is some(outcome) { return farewell(outcome, season.wish_outcome()) }
+  if season.outcome() is some(outcome) {
+    return farewell(outcome, season.wish_outcome(), runs_off_the_picture(season.island))
+  }
+
   if season.day == flood_day {
     return "Here comes the flood! Only what's dry after it will count."
   }
@@ -81,11 +84,16 @@ fn has_lost_ground(season: Season) -> Bool {
   before.island.size >= 20 and 3 * season.island.size < 2 * before.island.size
 }
 
-table farewell(outcome: Outcome, wish: WishOutcome?) -> Str {
-  :built(_) | some(:granted)   => "Dry feet at last, and just where I wished. Thank you!"
-  :built(_) | some(:denied(_)) => "It's a fine lodge, but not quite the island I wished for. Shall we try again?"
-  :built(_) | none             => "Dry feet at last, and water on every side. Thank you!"
-  :short(_) | _                => "Not this year. Try short rows of lumps across the stream, one behind another, with gaps for sand."
+fn runs_off_the_picture(island: [Cell]) -> Bool {
+  island.any(cell => column_of(cell) == 0 or column_of(cell) == columns - 1)
+}
+
+table farewell(outcome: Outcome, wish: WishOutcome?, runs_off: Bool) -> Str {
+  :built(_) | some(:granted)   | _     => "Dry feet at last, and just where I wished. Thank you!"
+  :built(_) | some(:denied(_)) | _     => "It's a fine lodge, but not quite the island I wished for. Shall we try again?"
+  :built(_) | none             | true  => "Dry feet at last, on an island that runs right out of sight. Thank you!"
+  :built(_) | none             | false => "Dry feet at last, and water on every side. Thank you!"
+  :short(_) | _                | _     => "Not this year. Try short rows of lumps across the stream, one behind another, with gaps for sand."
 }
 
 table explanation_of(wish: Wish) -> Str {

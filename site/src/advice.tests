@@ -1,4 +1,6 @@
 import ./rules/grid { cell_at }
+import ./rules/plans { door_silted_up, granting, play_on, throws_of }
+import ./rules/reaches { Reach }
 
 fn after(throws: [(Int, Int)]) -> Season {
   var season = Season(:pool)
@@ -41,4 +43,20 @@ test "on day 1 the muskrat explains the wish, and then goes back to its tips" {
   season.throw(cell_at(25, 22))
   while season.phase is :flowing { season.flow() }
   expect not advice_for(season).starts_with("I wish for")
+}
+
+expect runs_off_the_picture([cell_at(0, 22)]) and runs_off_the_picture([cell_at(79, 22)])
+expect not runs_off_the_picture([cell_at(1, 22), cell_at(78, 22)])
+
+fn farewell_in_free_play(reach: Reach, plan: Str) -> Text {
+  var season = Season(reach)
+  play_on(edit season, throws_of(plan))
+  advice_for(season)
+}
+
+test "only an island that's all in the picture is said to have water on every side" {
+  set_time_limit(2m)
+  expect farewell_in_free_play(:bend, door_silted_up).contains("water on every side")
+  expect farewell_in_free_play(:pool, granting(:stem_to_stern))
+    == "Dry feet at last, on an island that runs right out of sight. Thank you!"
 }

@@ -62,7 +62,15 @@ p { position: absolute; margin: 0; color: white; pointer-events: none }
 .fast::before { content: "●"; color: #f05446 }
 .slow::before { content: "●"; color: #ffde46 }
 .banks::before { content: "•••" }
-.needed::before { content: "– –"; font-weight: 900; color: #ff9d7a }
+
+.needed::before {
+  content: "";
+  display: inline-block;
+  width: 1.4em;
+  height: 0.7em;
+  border: 2px solid #b85cf0;
+  border-radius: 50%;
+}
 
 /* A finger on the creek can't scroll, so the creek must never fill the window. */
 @media (max-height: 40rem) {

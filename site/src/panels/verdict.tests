@@ -1,4 +1,5 @@
-import test_tabs { BrowserTab, css, wait }
+import math { pi, tau }
+import test_tabs { BrowserTab, TestColor, css, wait }
 import ../helpers {
   by_the_rules, color_of, in_pairs, open_game, paint_at, play_to_flood, resume, text_of, throw,
 }
@@ -44,24 +45,45 @@ test "a large enough island gets the lodge, and the way on to the next reach" {
   expect text_of(tab, "#pool small") == "Best: {area} sq ft"
 }
 
-// Measures the oval by looking at the middle of each cell round the place where it should be.
+// Measures the oval by looking at each cell round the place where it should be. It looks twice in
+// each, since one row of looks could run along the oval's flat side and see nothing but its edge.
 fn expect_oval(tab: BrowserTab, area: Int, column: F64, row: F64) {
   box = tab.bounding_box(css("#surface"))
   var inside = List<Cell>(), on_edge = 0
   for cell in 0..cell_count {
     (x, y) = (F64(column_of(cell)), F64(row_of(cell)))
     if (x - column).abs() > 20.0 or (y - row).abs() > 7.0 { continue }
-    color =
-      tab.color_at(css("#surface"), (x + 0.5) * box.width / 80.0, (y + 0.5) * box.height / 44.0)
+    for down in [0.25, 0.75] {
+      color =
+        tab.color_at(css("#surface"), (x + 0.5) * box.width / 80.0, (y + down) * box.height / 44.0)
 
-    // The wash is cream and its edge is orange, where the water's streaks are white.
-    if color.r < 240 or color.b > 251 { continue }
-    if color.b > 180 { inside.push(cell) } else { on_edge += 1 }
+      // The wash is cream and its edge is violet, where the water's streaks are white. Where the
+      // edge only tints a pixel, the wash shows through it on the inside.
+      if is_violet(color) and color.a > 128 {
+        on_edge += 1
+      } else if (color.r >= 240 and 180 < color.b <= 251) or (is_violet(color) and color.g > 120) {
+        inside.push(cell)
+      }
+    }
   }
 
-  expect inside.size <= area <= inside.size + on_edge and on_edge < area / 10
+  looks = 2 * area
+  expect inside.size <= looks <= inside.size + on_edge and on_edge < looks / 10
   expect average(inside, column_of).is_near(column, 0.5)
     and average(inside, row_of).is_near(row, 0.5)
+}
+
+fn is_violet(color: TestColor) -> Bool { color.b > color.g + 20 and color.r > color.g }
+
+// Goes all the way round an oval in mid-creek. The island's outline is orange, and has gaps.
+fn expect_unbroken_edge(tab: BrowserTab, area: Int) {
+  scale = tab.bounding_box(css("#surface")).width / 80.0
+  half_width = (F64(area) / (3.0 * pi)).sqrt()
+  for step in 0..90 {
+    angle = tau * F64(step) / 90.0
+    (x, y) = (40.0 + 3.0 * half_width * angle.cos(), 22.0 + half_width * angle.sin())
+    expect is_violet(tab.color_at(css("#surface"), x * scale, y * scale))
+  }
 }
 
 fn average(cells: [Cell], measure: fn(Cell) -> Int) -> F64 {
@@ -105,6 +127,7 @@ test "with no island left, all that this reach's lodge needs is shown in mid-cre
     == "No lodge: 300 sq ft short | No island was left, and a lodge needs 300."
   expect text_of(tab, ".needed") == "What a lodge needs"
   expect_oval(tab, 300, 39.5, 21.5)
+  expect_unbroken_edge(tab, 300)
   expect text_of(tab, ".reaches small") == "Wide and gentle | Winding and brisk | Best: 0 sq ft"
   tab.click("Play again")
   expect text_of(tab, "#left") == "20 mudballs left" and text_of(tab, "#area") == "0 of 300 sq ft"

@@ -29,12 +29,11 @@ pub fn paint_lodge(pen: Pen, middle: Point, progress: F64) {
   }
 }
 
+// Its line is violet and unbroken, where the island's is orange and dashed.
 pub fn paint_shortfall(pen: Pen, middle: Point, needed: Int) {
   oval = oval_of(needed, middle)
   path = Path2D()
   path.ellipse(oval.middle.x, oval.middle.y, oval.half_length, oval.half_width, 0, 0, tau)
   fill(pen, path, "rgb(255 240 220 / 0.18)")
-  pen.set_line_dash([0.9, 0.8])
-  stroke(pen, path, "#ff9d7a", 0.3)
-  pen.set_line_dash(List<F64>())
+  stroke(pen, path, "#b85cf0", 0.25)
 }
