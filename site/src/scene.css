@@ -84,4 +84,5 @@ p { position: absolute; margin: 0; color: white; pointer-events: none }
   .flow-sign { inset: 59% 0 auto; flex-direction: column; background: none }
   .flow-sign svg { rotate: 90deg }
   .legend { inset: auto 0.4rem 0.4rem; font-size: 0.75rem }
+  .legend.upstream { inset: 0.4rem 0.4rem auto }
 }

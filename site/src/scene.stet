@@ -3,6 +3,7 @@ import browser
 import ./advice { rope_warning }
 import ./aiming
 import ./game
+import ./rules/grid { column_of, columns }
 import ./rules/season { mudballs }
 import ./scene/backdrop
 import ./scene/surface
@@ -49,15 +50,18 @@ view FlowSign() {
 }
 
 view Legend() {
+  // On a phone it lies across one end of the creek, where it could hide a stake.
+  is_upstream = game.season.wish is some(wish) and column_of(wish.stakes[0]) > columns / 2
+
   if game.outcome is some(outcome) {
-    <p class="legend">
+    <p class="legend" class.upstream={is_upstream}>
       <span class="banks">"The banks on day 1"</span>
       if timelapse.is_at_end and outcome is :short(_) {
         <span class="needed">"What a lodge needs"</span>
       }
     </p>
   } else if game.shows_speeds {
-    <p class="legend">
+    <p class="legend" class.upstream={is_upstream}>
       <span class="fast">"Fast water lifts silt"</span>
       <span class="slow">"Slow water drops it"</span>
     </p>

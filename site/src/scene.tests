@@ -2,6 +2,7 @@ import test_tabs { BrowserTab, TestColor, css, wait }
 import ./helpers { aim, color_of, open_game, paint_of, pixel_of, resume, text_of, throw }
 import ./rules/grid { Cell, cell_at, column_of, row_of }
 import ./rules/plans { door_silted_up, granting, played, tail_cut_off }
+import ./rules/wishes { Wish }
 
 with test_tabs
 
@@ -169,4 +170,20 @@ test "petals fall when a wish is granted, and not for a lodge alone or in the ne
   tab.click("Play again")
   wait(500ms)
   expect not has_petals(tab)
+}
+
+test "on a small phone, the legend hides no stake" {
+  set_time_limit(2m)
+  tab = open_game()
+  tab.resize(320, 568)
+  tab.click("Show the current")
+  for wish in Wish.all {
+    tab.click(css("#{wish.reach.name}"))
+    tab.click(wish.title)
+    (creek, legend) = (tab.bounding_box(css("#surface")), tab.bounding_box(css(".legend")))
+    for stake in wish.stakes {
+      y = creek.y + creek.height * (F64(column_of(stake)) + 0.5) / 80.0
+      expect y < legend.y or y > legend.y + legend.height
+    }
+  }
 }
