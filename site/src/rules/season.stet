@@ -256,3 +256,41 @@ pub fn Season.wish_outcome(self) -> WishOutcome? {
   if @wish is none { return none }
   wish_outcome_for(try @outcome(), @markers())
 }
+
+spec fn are_alike_but_for_wish(a: Season, b: Season) -> Bool {
+  identical(a.creek, b.creek)
+    and (a.phase, a.day, a.tick) == (b.phase, b.day, b.tick)
+    and a.throws == b.throws
+    and a.island == b.island
+}
+
+// These two let a claim compare what a step does to two seasons.
+fn after_throw(take season: Season, target: Cell) -> Season {
+  season.throw(target)
+  season
+}
+
+fn after_tick(take season: Season) -> Season {
+  season.flow()
+  season
+}
+
+// A wish starts from the same creek as free play, and each throw and tick keeps the two alike.
+pub proof fn a_wish_starts_as_free_play_does(wish: Wish) {
+  claim if Season(wish.reach, wish: wish) returns wished and Season(wish.reach) returns free {
+    are_alike_but_for_wish(wished, free)
+  }
+}
+
+pub proof fn a_wish_never_changes_the_creek(wished: Season, free: Season, target: Cell) {
+  require are_alike_but_for_wish(wished, free) and free.wish is none
+  claim if after_tick(wished) returns with_wish and after_tick(free) returns without {
+    are_alike_but_for_wish(with_wish, without)
+  }
+
+  claim if wished.can_throw(target)
+      and after_throw(wished, target) returns with_wish
+      and after_throw(free, target) returns without {
+    are_alike_but_for_wish(with_wish, without)
+  }
+}
