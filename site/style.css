@@ -33,7 +33,7 @@ main > footer { grid-column: 1 / -1; font-size: 0.85rem }
 
 h1 { font-size: clamp(1.6rem, 3vw, 2.2rem); color: light-dark(#4f3522, #efdfb0) }
 
-.play { grid-area: play }
+.play { grid-area: play; container-type: inline-size }
 aside { grid-area: aside }
 .play, aside { display: grid; grid-template-columns: minmax(0, 1fr); align-content: start; gap: 0.75rem }
 

@@ -11,6 +11,6 @@ li { display: flex; align-items: center; gap: 0.35rem; margin: 0; white-space: n
 .met { color: light-dark(#2f6b22, #9bd47f) }
 
 /* Each has a line to itself, so that the creek doesn't shift under a finger as the words change. */
-@media (max-width: 44rem) {
+@container (max-width: 44rem) {
   ul { flex-direction: column }
 }

@@ -51,3 +51,15 @@ test "on a phone, the standing and the whole creek fit on the screen together" {
     expect not tab.overflows_horizontally(css("html"))
   }
 }
+
+test "in a window of any width, the standing keeps to the creek's side of the page" {
+  tab = open_game()
+  tab.click("Stem to Stern")
+  for width in 320..=1280 by 60 {
+    tab.resize(width, 700)
+    list = tab.bounding_box(css("#standing"))
+    for item in tab.bounding_boxes(css("#standing span")) {
+      expect item.x + item.width <= list.x + list.width
+    }
+  }
+}
