@@ -9,7 +9,8 @@ pub const first_target = cell_at(20, rows / 2)
 pub var target: Cell? = none
 
 pub live is_at_rope = @target is some(cell) and is_roped_off(game.season.wish, cell)
-pub live warns_of_rope = game.outcome is none and (@is_at_rope or keep_warning.running)
+live has_ropes = game.season.wish is not none and game.outcome is none
+pub live warns_of_rope = @has_ropes and (@is_at_rope or keep_warning.running)
 
 var pointers_down = Set<Int>()
 

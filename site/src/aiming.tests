@@ -162,3 +162,12 @@ test "a finger inside a rope is told why not on the creek itself, and has time t
   wait(1s)
   expect tab.count(css(".rope-warning")) == 0
 }
+
+test "a rope's warning doesn't linger into free play" {
+  tab = open_game()
+  tab.click("The Long Tail")
+  throw(tab, 66, 17)
+  expect tab.count(css(".rope-warning")) == 1
+  tab.click("Free play")
+  expect tab.count(css(".rope-warning")) == 0
+}
