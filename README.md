@@ -19,7 +19,9 @@ one has only been tried in Chromium.
   throw off. By keys, Tab to the creek, aim with the arrows (Shift goes faster) and press Enter or
   Space.
 - **Show the current** tints the water that lifts silt red, and the water that drops it yellow.
-- Each morning, the island that counts has an orange outline.
+- Until the first throw, an arrow shows which way the creek flows.
+- Each morning, the island that counts has a dashed orange outline. If it ends too small, a violet oval
+  shows what a lodge needs.
 - There are three stretches of creek, where a lodge needs 240, 280 and 300 square feet.
 - The browser keeps your best island on each, and your season until you start another. Leave during
   a day or the flood, and you come back to the end of it. Each tab has its own season, and a new tab
@@ -43,12 +45,16 @@ the island to a marked spot. Places are (column, row), from 0 at the upstream en
   first if one is under way. Choosing another stretch starts free play. "Start over" and "Play again"
   keep the wish.
 - **Each stake is roped off.** A throw within five columns and five rows of it is refused and costs
-  nothing, so no mudball drops a grain within three. A buoy has no rope. None of them affects the
-  water.
+  nothing, so no mudball drops a grain within three. Aiming there says why. A buoy has no rope. None
+  of them affects the water.
 - **A stake is met** when its cell is part of the island that counts, **and a buoy** when its cell is
-  under water at the morning's level. The time-lapse judges each frame at that level too.
+  under water at the morning's level. Each flies a pennant while it's met, and a list above the creek
+  says how it stands. While the water runs, the list keeps pace with the island's area. The time-lapse
+  draws them as they stood in each frame, judged at the morning's level, and the list stays as the
+  season ended.
 - **A wish is granted** exactly when, after the whole flood, the lodge is built and every stake and
-  buoy is met. Otherwise the verdict gives every reason why not.
+  buoy is met. Otherwise the verdict gives every reason why not. A granted wish leads on to the
+  table's next, and only free play leads on to the next stretch.
 - **The browser marks each wish that's been granted,** and a later failure never removes the mark. Any
   season counts toward its stretch's best island. A saved season comes back with its wish, and one
   that was saved before there were wishes is free play.
@@ -62,8 +68,11 @@ The creek is 80 cells by 44, and a cell is a square foot. The water runs in tick
   there, was thrown and has washed in always equals what lies in the bed, is afloat and has washed
   out. Silt washes in only at the top of the creek, and out only at the bottom.
 - **There are twenty mudballs,** one a day. Each adds exactly 1,250 grains, within two cells of its
-  target. In the morning only a throw at grass is refused, and open water is never grass. A refused
-  throw changes nothing.
+  target. In the morning a throw is refused exactly when it's at grass or inside a rope, and open water
+  is never grass. A refused throw changes nothing.
+- **No mudball drops a grain within three columns and three rows of a stake.**
+- **A wish never changes the creek.** It starts as free play does, and each accepted throw and each
+  tick leave the two the same, grain for grain.
 - **Only fast water lifts silt, and only slow water drops it.** Over a whole tick, slides apart, a
   cell loses ground only if its water is fast, and gains only if it's slow. The trickle through
   dry ground counts as water.
@@ -80,6 +89,10 @@ The creek is 80 cells by 44, and a cell is a square foot. The water runs in tick
   stands when the season ends. It's built exactly when that patch is large enough. Otherwise the
   shortfall is exactly what's missing. The search for the patch always finishes, and breaks a tie as
   is said below.
+- **A wish is granted exactly when the lodge is built and every stake and buoy is met,** and never
+  before the whole flood. Otherwise the reasons are the shortfall, if there is one, and each stake or
+  buoy that isn't met. Each morning and at the end, the standing that's worked out for each is true of
+  the ground, to the grain.
 - **The meter's margin and the shortfall's oval are worked out right,** from the areas that they're
   given. The oval is true to a thousandth of a square foot.
 
@@ -91,12 +104,17 @@ only tested:
   column a tick. A lump gathers a bar, a dam is breached, and the flood wears islands down.
 - That the meadow refuses a throw, that every stretch can be won, and that seasons of random throws
   run to their end.
-- That a season comes back, grain for grain, after a reload or in a new tab.
+- That the stakes and buoys are where the table says, that each wish can be granted, and that those six
+  seasons make the creek that they did before there were wishes.
+- That a season comes back, grain for grain and with its wish, after a reload or in a new tab, and that
+  a granted wish keeps its mark.
 - All that the page does and shows, including that it keeps the water running. Tests throw by pointer,
   finger and keys, and read back the figures, the chart and pixels of the canvas. They play seasons
   that end with room to spare, exactly enough, one square foot short, far short and with no island.
   They measure the oval as it's painted, and read every frame's caption as the time-lapse plays, and
-  the ground in five frames. They try touches with several fingers, and windows of many shapes.
+  the ground in five frames. They try touches with several fingers, and windows of many shapes. They
+  read a wish's standing and verdict for each way of missing it, and look for its pennants in seven
+  frames of the time-lapse.
 
 Outside the search for the island, it isn't proved that nothing panics. An index or a sum that the
 compiler can't show to be safe is checked at run time.
@@ -124,16 +142,17 @@ All of it is in site/src.
 
 | Where | What |
 |-|-|
-| rules/ | The silt, the current, the islands and the season, with their claims. It has no vars or views. |
+| rules/ | The silt, the current, the islands, the wishes and the season, with their claims. It has no vars or views. |
 | game, aiming, timelapse, diary, records, sounds | The page's state |
 | picture/ | How each thing is painted, and the oval's claim |
 | scene, scene/ | The two canvases, and what goes on each |
 | app, panels/, advice | The words and controls round the creek |
 
-A season is saved as its throws, and played again when the page opens. So a change to the water or
-to a stretch's ground also changes the seasons that players have saved.
+A season is saved as its throws, and played again when the page opens. So a change to the water, to a
+stretch's ground or to a wish's stakes also changes the seasons that players have saved.
 
 The page uses Stet's look, icons, dialog and tooltips. It leaves out extra/data_table, since the
 ledger is eight fixed figures with nothing to sort. It leaves out tabs, whose arrow keys select at
-once, since choosing a stretch gives up the season. It leaves out shortcuts, since its only keys
+once, since choosing a stretch or a wish gives up the season. It leaves out menus, since there are only
+three choices of wish, and their marks should be in sight. It leaves out shortcuts, since its only keys
 belong to the creek while that has the focus.
