@@ -13,6 +13,13 @@ one has only been tried in Chromium.
     stet prove
     stet release        # writes the site to site/dist
 
+## Open question
+
+- **Should a season carry on under a wish whose rope it has already thrown inside?** Today it can't,
+  since a player could then heap mud on a stake in free play, and switch to its wish for the star. The
+  page says why, and asks whether to start a new season. The alternative is to let it carry on, and
+  give up the rule that no mudball drops a grain within three columns and three rows of a stake.
+
 ## Playing
 
 - **Throw** by clicking the water, or slide a finger to aim and let go. A second finger calls the
@@ -41,9 +48,18 @@ the island to a marked spot. Places are (column, row), from 0 at the upstream en
 | Mink Narrows | Below the Neck | (72, 25) | (40, 22) |
 | Mink Narrows | In the Neck | (40, 18) | |
 
-- **Every wish is open from the start.** Choosing another, or free play, starts a new season, and asks
-  first if one is under way. Choosing another stretch starts free play. "Start over" and "Play again"
-  keep the wish.
+- **Every wish is open from the start.** Until the verdict, choosing another, or free play, carries the
+  season on. That asks nothing and costs nothing, however often it's done. The picture, the goal and
+  the standing change at once. If it's morning, the muskrat explains the new wish until the next throw
+  or a reload.
+- **Two kinds of season can't carry on,** so the page asks whether to start a new one. One has thrown a
+  mudball inside a rope of the wish that's chosen, even if it's still in the air. The other is being
+  brought back with all twenty thrown, so its flood has already ended.
+- **After the verdict,** choosing another wish or free play starts a new season. Choosing another
+  stretch starts free play. "Start over" and "Play again" keep the wish that the season had last. A
+  season under way is never given up unless the player is asked first.
+- **A season is judged by the wish that it has when the flood ends.** Only that wish can be granted and
+  marked, and the time-lapse draws it from the first frame.
 - **Each stake is roped off.** A throw within five columns and five rows of it is refused and costs
   nothing, so no mudball drops a grain within three. Aiming there says why. A buoy has no rope. None
   of them affects the water.
@@ -56,8 +72,8 @@ the island to a marked spot. Places are (column, row), from 0 at the upstream en
   buoy is met. Otherwise the verdict gives every reason why not. A granted wish leads on to the
   table's next, and only free play leads on to the next stretch.
 - **The browser marks each wish that's been granted,** and a later failure never removes the mark. Any
-  season counts toward its stretch's best island. A saved season comes back with its wish, and one
-  that was saved before there were wishes is free play.
+  season counts toward its stretch's best island. A saved season comes back with the wish that it had
+  last, and one that was saved before there were wishes is free play.
 
 ## The rules
 
@@ -153,6 +169,6 @@ stretch's ground or to a wish's stakes also changes the seasons that players hav
 
 The page uses Stet's look, icons, dialog and tooltips. It leaves out extra/data_table, since the
 ledger is eight fixed figures with nothing to sort. It leaves out tabs, whose arrow keys select at
-once, since choosing a stretch or a wish gives up the season. It leaves out menus, since there are only
+once, since choosing a stretch or a wish can end the season. It leaves out menus, since there are only
 three choices of wish, and their marks should be in sight. It leaves out shortcuts, since its only keys
 belong to the creek while that has the focus.
