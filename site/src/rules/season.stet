@@ -67,11 +67,13 @@ pub type Season {
   // Nothing that has happened is ever rewritten.
   claim every method {
     @creek.reach == old @creek.reach
-      and @wish == old @wish
       and @creek.first_bed == old @creek.first_bed
       and (old @throws).is_prefix_of(@throws)
       and (old @snapshots).is_prefix_of(@snapshots)
   }
+  // The wish changes only by choice, and never once the flood has ended.
+  claim every method except [change_wish] { @wish == old @wish }
+  claim every method { if old @phase is :over { @wish == old @wish } }
 
 // A fair day has 120 ticks, a rainy one has 30 more, and the flood has 300 more.
 spec fn ticks_before(day: Int) -> Int {
@@ -162,6 +164,29 @@ pub fn Season.throw(edit self, target: Cell) {
   @creek.splat(target)
   @throws.push(target)
   @phase = :flowing
+}
+
+// Whether the season can carry on under this wish. `yet_to_land` has the throws that the player has
+// made and the season hasn't yet taken. The ropes hold for every throw, or a player could heap mud
+// on a stake and then choose its wish.
+pub fn Season.can_change_wish(self, wish: Wish?, yet_to_land: [Cell] = []) -> Bool {
+  claim result
+    == (@phase is not :over
+      and (if wish is some(chosen) { chosen.reach == @creek.reach })
+      and (every target in @throws { not is_near_a_stake(wish, target, 5) })
+      and (every target in yet_to_land { not is_near_a_stake(wish, target, 5) }))
+
+  @phase is not :over
+    and is_offered(wish, @creek.reach)
+    and not @throws.any(target => is_roped_off(wish, target))
+    and not yet_to_land.any(target => is_roped_off(wish, target))
+}
+
+pub fn Season.change_wish(edit self, wish: Wish?) {
+  require @can_change_wish(wish)
+  claim @wish == wish and identical(self, Season { ..old self, wish: @wish })
+
+  @wish = wish
 }
 
 // Runs the water for one tick.

@@ -1,4 +1,5 @@
 import ./grid { cell_count }
+import ./plans { granting, play_on, played, throws_of }
 import ./season { Season }
 
 fn place_of(cell: Cell) -> Text { "({column_of(cell)}, {row_of(cell)})" }
@@ -49,4 +50,50 @@ test "each stake ropes off eleven cells by eleven, and a buoy none" {
 
   expect roped == 121 * wish.stakes.size
   if wish.buoy is some(buoy) { expect Season(wish.reach, wish: wish).can_throw(buoy) }
+}
+
+test "a season can't take a wish whose rope it has thrown inside, whether or not that has landed" {
+  (column, row, is_inside) = each(
+    (66, 17, true),
+    (61, 12, true),
+    (71, 22, true),
+    (60, 17, false),
+    (72, 22, false),
+    (66, 23, false),
+    (66, 11, false),
+  )
+  var season = Season(:pool)
+  throws = [cell_at(20, 22), cell_at(column, row), cell_at(30, 22)]
+  expect season.can_change_wish(:long_tail, yet_to_land: throws) == not is_inside
+  play_on(edit season, throws)
+  expect season.can_change_wish(:long_tail) == not is_inside and season.can_change_wish(none)
+}
+
+test "either of two ropes stops a change of wish, as does another stretch, but a buoy doesn't" {
+  for stake in Wish.stem_to_stern.stakes {
+    expect not Season(:pool).can_change_wish(:stem_to_stern, yet_to_land: [stake])
+  }
+
+  expect not Season(:pool).can_change_wish(:front_door)
+  expect Season(:bend).can_change_wish(:front_door, yet_to_land: [cell_at(44, 20)])
+}
+
+test "a season that changes its wish before every tick makes the same creek, and ends with its last" {
+  set_time_limit(2m)
+  choices: List<Wish?> = [none, :stem_to_stern, :long_tail]
+  var season = Season(:pool), ticks = 0
+  for target in throws_of(granting(:long_tail)) {
+    season.throw(target)
+    while season.phase is :flowing {
+      season.change_wish(choices[ticks % 3])
+      season.flow()
+      ticks += 1
+    }
+  }
+
+  steady = played(:long_tail, granting(:long_tail))
+  expect season.creek.silt.bed == steady.creek.silt.bed and season.snapshots == steady.snapshots
+  expect season.creek.silt.afloat == steady.creek.silt.afloat
+  expect season.wish == :long_tail and season.wish_outcome() is some(:granted)
+  expect not choices.any(wish => season.can_change_wish(wish))
 }
