@@ -7,6 +7,8 @@ import ./rules/standing { Marker, Reasons, Standing, WishOutcome }
 import ./rules/wishes { Wish }
 
 pub const rope_warning = "Roped off. Only the creek may build this near a stake."
+pub const thrown_inside_rope =
+  "You've thrown a mudball where that wish has a rope, so it needs a new season."
 
 pub fn describe_spot(creek: Creek, cell: Cell) -> Text {
   if creek.is_grassy(cell) { return "Grass. Mud would be wasted here." }

@@ -1,5 +1,6 @@
 // The season that's being played, and the clock that moves it along.
 import widgets/dialog
+import ./advice { thrown_inside_rope }
 import ./diary { Diary }
 import ./records
 import ./rules/grid { Cell }
@@ -33,24 +34,29 @@ pub live markers = @season.markers()
 pub live is_catching_up = not @backlog.is_empty()
 pub live is_ready = @season.phase is :aiming and @flight is none and not @is_catching_up
 
-live yet_to_land = @backlog.size + if @flight is none { 0 } else { 1 }
-pub live mudballs_left = @season.mudballs_left() - @yet_to_land
+live yet_to_land = if @flight is some(ball) { @backlog + [ball.target] } else { @backlog }
+pub live mudballs_left = @season.mudballs_left() - @yet_to_land.size
 pub live is_under_way = @mudballs_left < mudballs and @outcome is none
+
+fn save() {
+  throws = @season.throws + @yet_to_land
+  diary.write(Diary { reach: @season.creek.reach, wish: @season.wish, throws })
+}
 
 pub fn start(reach: Reach, wish: Wish?) {
   @season = Season(reach, wish: wish)
   @flight = none
   @backlog = []
-  diary.write(Diary { reach, wish })
+  save()
 }
 
-pub action ask_to_start(reach: Reach, wish: Wish?) {
+pub action ask_to_start(reach: Reach, wish: Wish?, why: Text = "") {
   skip if running
 
   if @is_under_way {
     is_sure = await dialog.confirm(
       "Give up this season?",
-      detail: "The mud that you've thrown will be lost.",
+      detail: "{why} The mud that you've thrown will be lost.".trim(),
       accept: "Give it up",
       decline: "Keep playing",
     )
@@ -60,14 +66,26 @@ pub action ask_to_start(reach: Reach, wish: Wish?) {
   start(reach, wish)
 }
 
+pub fn choose_wish(wish: Wish?) {
+  // A saved season with every mudball thrown comes back past its flood, and keeps its verdict.
+  has_ended = @outcome is not none or (@is_catching_up and @mudballs_left == 0)
+  if has_ended {
+    ask_to_start(@season.creek.reach, wish)
+  } else if @season.can_change_wish(wish, yet_to_land: @yet_to_land) {
+    @season.change_wish(wish)
+    save()
+  } else {
+    ask_to_start(@season.creek.reach, wish, why: thrown_inside_rope)
+  }
+}
+
 pub fn toggle_hurry() { @is_hurried = not @is_hurried }
 pub fn toggle_speeds() { @shows_speeds = not @shows_speeds }
 
 pub fn fling(target: Cell) {
   if @is_ready and @season.can_throw(target) {
     @flight = Flight { target }
-    throws = @season.throws + [target]
-    diary.write(Diary { reach: @season.creek.reach, wish: @season.wish, throws })
+    save()
     sounds.whoosh()
   }
 }

@@ -3,7 +3,7 @@ import random
 import test_tabs { BrowserTab, becomes_true, css, wait }
 import ./helpers { by_the_rules, in_pairs, open_game, paint_at, play_to_flood, text_of, throw }
 import ./rules/grid { cell_at, column_of, row_of }
-import ./rules/plans { play_on, stern_one_grain_under, throws_of }
+import ./rules/plans { granting, play_on, stern_one_grain_under, throws_of }
 
 with test_tabs
 
@@ -47,8 +47,7 @@ fn Sitting.start_on(edit self, reach: Reach) {
 
 fn Sitting.wish_for(edit self, wish: Wish) {
   @tab.click(css("#{wish.name}"))
-  if not @season.throws.is_empty() { @tab.click("Give it up") }
-  @season = Season(wish.reach, wish: wish)
+  @season.change_wish(wish)
 }
 
 // The ledger would differ if one mudball had landed a cell away.
@@ -188,11 +187,42 @@ test "a season that's given up while it's being brought back leaves nothing in t
   Sitting { tab, season: Season(:bend) }.expect_shown()
 }
 
+test "a season that changes its wish while it's being brought back loses no throw" {
+  set_time_limit(2m)
+  var sitting = halfway_back()
+  sitting.wish_for(:long_tail)
+  expect sitting.tab.is_visible(catching_up)
+  sitting.tab.reload()
+  sitting.expect_shown()
+}
+
+test "a throw inside a wish's rope counts against it before it has been brought back" {
+  set_time_limit(2m)
+  sitting = halfway_back(first_column: 46)
+  sitting.tab.click("The Long Tail")
+  expect text_of(sitting.tab, ".invitation") == catching_up
+  sitting.tab.click("Keep playing")
+  sitting.expect_shown()
+}
+
+test "a season that has ended can't be judged by another wish while it's being brought back" {
+  set_time_limit(2m)
+  tab = open_game()
+  saved = Diary { throws: throws_of(granting(:long_tail)) }
+  tab.store(:session, "mudballs.season", json.encode(saved))
+  tab.reload()
+  tab.click("The Long Tail")
+  expect text_of(tab, ".invitation") == catching_up
+  tab.click("Keep playing")
+  wait_until_back(tab)
+  expect text_of(tab, "#verdict h2") == "The muskrat has a home!" and tab.count(css(".star")) == 0
+}
+
 // Each step of a test runs a few frames, so a short season would be back before the next one.
-fn halfway_back() -> Sitting {
+fn halfway_back(first_column: Int = 20) -> Sitting {
   var saved = Season(:pool)
   for turn in 0..16 {
-    saved.throw(cell_at(20 + turn, 22))
+    saved.throw(cell_at(first_column + turn, 22))
     while saved.phase is :flowing { saved.flow() }
   }
 

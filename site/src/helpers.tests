@@ -1,7 +1,7 @@
 import json
 import test_tabs { BrowserTab, TestColor, becomes_true, css, open_tab, wait }
 import ./diary { Diary }
-import ./rules/grid { cell_at }
+import ./rules/grid { cell_at, column_of, row_of }
 import ./rules/plans { throws_of }
 import ./rules/season { Season }
 import ./rules/wishes { Wish }
@@ -51,6 +51,12 @@ pub fn paint_of(color: TestColor) -> Paint {
   if color.b + 20 > color.r and color.b + 40 > color.g { :water } else { :grass }
 }
 
+// A stake's post rises over the cell above its own.
+pub fn has_stake(tab: BrowserTab, column: Int, row: Int) -> Bool {
+  color = color_of(tab, column, row - 1, canvas: "#surface")
+  color.a == 255 and color.r > color.g > color.b
+}
+
 pub fn text_of(tab: BrowserTab, selector: Str) -> Text { tab.texts(css(selector)).join(" | ") }
 
 // Throws all twenty mudballs, and returns as the flood begins.
@@ -59,6 +65,15 @@ pub fn play_to_flood(tab: BrowserTab, plan: fn(Int) -> (Int, Int)) {
   for turn in 0..20 {
     (column, row) = plan(turn)
     throw(tab, column, row)
+    wait(2s)
+  }
+}
+
+// Returns on the morning after the last throw, or as the flood begins.
+pub fn throw_each(tab: BrowserTab, plan: Str) {
+  if tab.attribute("Fast-forward", "aria-pressed") == "false" { tab.click("Fast-forward") }
+  for target in throws_of(plan) {
+    throw(tab, column_of(target), row_of(target))
     wait(2s)
   }
 }

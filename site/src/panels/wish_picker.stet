@@ -22,7 +22,7 @@ view Choice(wish: Wish?) {
   <button
     id={wish?.name else "free_play"}
     aria-pressed={is_chosen}
-    on.click={if not is_chosen { game.ask_to_start(game.season.creek.reach, wish) }}
+    on.click={if not is_chosen { game.choose_wish(wish) }}
   >
     {wish?.title else "Free play"}
     if wish is some(offered) and records.was_granted(offered) {

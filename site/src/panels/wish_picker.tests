@@ -1,5 +1,5 @@
 import test_tabs { BrowserTab, css, wait }
-import ../helpers { open_game, resume, text_of, throw }
+import ../helpers { has_stake, open_game, resume, text_of, throw, throw_each }
 import ../rules/plans { granting, stern_one_grain_under, tail_cut_off }
 
 with test_tabs
@@ -27,25 +27,68 @@ test "each stretch starts in free play, and offers its own two wishes" {
   expect chosen(tab) == "Free play"
 }
 
-test "a season is only given up for another wish after asking, and starting over keeps the wish" {
+fn is_asking(tab: BrowserTab) -> Bool { tab.is_visible("Give up this season?") }
+
+test "running water runs on under another wish, whose ropes then hold, and starting over keeps it" {
   tab = open_game()
   tab.click("The Long Tail")
   throw(tab, 30, 22)
   wait(1s)
   tab.click("The Long Tail")
   tab.click("Stem to Stern")
-  tab.click("Keep playing")
-  expect chosen(tab) == "The Long Tail" and text_of(tab, "#left") == "19 mudballs left"
+  expect not is_asking(tab) and text_of(tab, "#day") == "Day 1"
+  expect chosen(tab) == "Stem to Stern" and text_of(tab, "#left") == "19 mudballs left"
+  expect text_of(tab, "#goal") == "Reach both stakes with one island."
+  expect text_of(tab, "#standing strong") == "Upstream stake: | Downstream stake:"
+  wait(3s)
+  throw(tab, 8, 23)
+  expect text_of(tab, "#day") == "Day 2" and text_of(tab, "#left") == "19 mudballs left"
 
   tab.click("Start over")
   tab.click("Give it up")
-  expect chosen(tab) == "The Long Tail" and text_of(tab, "#left") == "20 mudballs left"
+  expect chosen(tab) == "Stem to Stern" and text_of(tab, "#left") == "20 mudballs left"
   throw(tab, 30, 22)
   tab.click("Free play")
-  tab.click("Give it up")
-  expect chosen(tab) == "Free play" and text_of(tab, "#left") == "20 mudballs left"
+  wait(4s)
   throw(tab, 66, 17)
-  expect text_of(tab, "#left") == "19 mudballs left"
+  expect chosen(tab) == "Free play" and text_of(tab, "#left") == "18 mudballs left"
+}
+
+test "a mudball that's in the air when the wish changes still lands, and its day runs" {
+  set_time_limit(2m)
+  tab = open_game()
+  tab.click("The Long Tail")
+  throw_each(tab, "17: 15 18")
+  throw(tab, 17, 21)
+  tab.click("Free play")
+  expect not is_asking(tab) and tab.texts(css("#ledger dd"))[2] == "2,500"
+  wait(2s)
+  expect text_of(tab, "#day") == "Day 4" and text_of(tab, "#left") == "17 mudballs left"
+  expect text_of(tab, "#area") == "29 of 240 sq ft" and tab.count(css("#standing")) == 0
+  expect not has_stake(tab, 66, 17)
+}
+
+test "a season that has thrown inside a wish's rope is only given up for it after asking" {
+  set_time_limit(2m)
+  tab = open_game()
+  tab.click("The Long Tail")
+  tab.click("Free play")
+  throw(tab, 61, 17)
+
+  // The mudball is still in the air, or the day is running, or it's the next morning.
+  wait(each(0s, 1500ms, 4500ms))
+  tab.click("The Long Tail")
+  expect is_asking(tab) and tab.has_text(css("dialog"), "where that wish has a rope")
+  tab.click("Keep playing")
+  wait(4s)
+  expect chosen(tab) == "Free play" and text_of(tab, "#day") == "Day 2"
+
+  // This wish's rope begins two columns farther down.
+  tab.click("Stem to Stern")
+  expect chosen(tab) == "Stem to Stern" and text_of(tab, "#left") == "19 mudballs left"
+  tab.click("The Long Tail")
+  tab.click("Give it up")
+  expect chosen(tab) == "The Long Tail" and text_of(tab, "#left") == "20 mudballs left"
 }
 
 fn marked(tab: BrowserTab) -> Text { text_of(tab, ".wishes button:has([aria-label=Granted])") }
