@@ -7,6 +7,7 @@ import ./rules/standing { Marker, Reasons, Standing, WishOutcome }
 import ./rules/wishes { Wish }
 
 pub const rope_warning = "Roped off. Only the creek may build this near a stake."
+
 pub const thrown_inside_rope =
   "You've thrown a mudball where that wish has a rope, so it needs a new season."
 
@@ -49,7 +50,7 @@ pub fn describe_reasons(reasons: Reasons, wish: Wish) -> Text {
   sentences.join(" ")
 }
 
-pub fn advice_for(season: Season) -> Text {
+pub fn advice_for(season: Season, is_wish_new: Bool = false) -> Text {
   if season.outcome() is some(outcome) {
     return farewell(outcome, season.wish_outcome(), runs_off_the_picture(season.island))
   }
@@ -59,6 +60,7 @@ pub fn advice_for(season: Season) -> Text {
   }
 
   if season.phase is :aiming {
+    if is_wish_new and season.wish is some(wish) { return explanation_of(wish) }
     if has_lost_ground(season) {
       return "The island has shrunk! Fast water may be cutting it up, or it may have touched a bank."
     }

@@ -45,6 +45,16 @@ test "on day 1 the muskrat explains the wish, and then goes back to its tips" {
   expect not advice_for(season).starts_with("I wish for")
 }
 
+test "a new wish is explained ahead of any other advice, and free play needs no explaining" {
+  throws: List<(Int, Int)> = [(44, 15), (44, 13), (44, 13), (44, 6), (44, 9), (44, 9)]
+  var season = after(throws[..each(1..=6)])
+  usual = advice_for(season)
+  expect advice_for(season, is_wish_new: true) == usual
+  season.change_wish(:long_tail)
+  expect advice_for(season, is_wish_new: true).starts_with("I wish for an island that trails down")
+  expect advice_for(season) == usual
+}
+
 expect runs_off_the_picture([cell_at(0, 22)]) and runs_off_the_picture([cell_at(79, 22)])
 expect not runs_off_the_picture([cell_at(1, 22), cell_at(78, 22)])
 

@@ -33,7 +33,7 @@ view Page() {
       <IslandMeter/>
       <section class="card">
         <h2>"The muskrat says"</h2>
-        <p id="advice" role="status">{advice_for(game.season)}</p>
+        <p id="advice" role="status">{advice_for(game.season, is_wish_new: game.is_wish_new)}</p>
       </section>
       <Ledger/>
     </aside>

@@ -21,6 +21,9 @@ pub var flight: Flight? = none
 pub var is_hurried = false
 pub var shows_speeds = false
 
+// Whether the wish was changed this morning, with no throw since.
+pub var is_wish_new = false
+
 // The throws of a saved season that have yet to be played again.
 var backlog = diary.read_back().throws
 
@@ -47,6 +50,7 @@ pub fn start(reach: Reach, wish: Wish?) {
   @season = Season(reach, wish: wish)
   @flight = none
   @backlog = []
+  @is_wish_new = false
   save()
 }
 
@@ -73,6 +77,7 @@ pub fn choose_wish(wish: Wish?) {
     ask_to_start(@season.creek.reach, wish)
   } else if @season.can_change_wish(wish, yet_to_land: @yet_to_land) {
     @season.change_wish(wish)
+    @is_wish_new = @season.phase is :aiming and @flight is none
     save()
   } else {
     ask_to_start(@season.creek.reach, wish, why: thrown_inside_rope)
@@ -85,6 +90,7 @@ pub fn toggle_speeds() { @shows_speeds = not @shows_speeds }
 pub fn fling(target: Cell) {
   if @is_ready and @season.can_throw(target) {
     @flight = Flight { target }
+    @is_wish_new = false
     save()
     sounds.whoosh()
   }

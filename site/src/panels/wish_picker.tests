@@ -91,6 +91,31 @@ test "a season that has thrown inside a wish's rope is only given up for it afte
   expect chosen(tab) == "The Long Tail" and text_of(tab, "#left") == "20 mudballs left"
 }
 
+fn is_explaining(tab: BrowserTab) -> Bool { text_of(tab, "#advice").starts_with("I wish for") }
+
+test "only a wish that's chosen in the morning is explained, and only until the next throw" {
+  set_time_limit(2m)
+  tab = open_game()
+  throw_each(tab, "30: 22")
+  tab.click("Stem to Stern")
+  expect text_of(tab, "#advice").starts_with("I wish for one long island")
+  tab.click("Free play")
+  expect not is_explaining(tab)
+  tab.click("The Long Tail")
+  throw(tab, 66, 17)
+  wait(3s)
+  expect text_of(tab, "#advice").starts_with("I wish for an island that trails down")
+  throw(tab, 30, 25)
+  expect not is_explaining(tab)
+
+  // The mudball is still in the air, or the day is running.
+  wait(each(0s, 1s))
+  tab.click("Stem to Stern")
+  expect not is_explaining(tab) and text_of(tab, "#day") == "Day 2"
+  wait(2s)
+  expect not is_explaining(tab) and text_of(tab, "#day") == "Day 3"
+}
+
 fn marked(tab: BrowserTab) -> Text { text_of(tab, ".wishes button:has([aria-label=Granted])") }
 
 test "only a granted wish is marked, and the mark outlasts a later failure and a reload" {
