@@ -85,6 +85,25 @@ test "whatever was played, and whenever the player left, they come back to that 
   }
 }
 
+test "a change of wish is saved with every throw, whenever it's made, and only in its own tab" {
+  set_time_limit(5m)
+  var sitting = Sitting { tab: open_game(), season: Season(:pool) }
+  other = Sitting { tab: open_game(), season: Season(:pool) }
+
+  // The mudball is still in the air, or the day is running, or it's the next morning.
+  for turn, pause in [0s, 1500ms, 4500ms] {
+    sitting.lob(30, 16 + 3 * turn)
+    wait(pause)
+    sitting.wish_for(Wish.all[turn % 2])
+    sitting.tab.reload()
+    sitting.expect_shown()
+  }
+
+  other.tab.reload()
+  other.expect_shown()
+  Sitting { tab: open_game(), season: sitting.season }.expect_shown()
+}
+
 test "two tabs that play at once each keep their own season, and a new one gets the latest" {
   set_time_limit(5m)
   var sittings = List.filled_by(2, _ => Sitting { tab: open_game(), season: Season(:pool) })

@@ -1,6 +1,6 @@
-import test_tabs { BrowserTab, css, wait }
+import test_tabs { BrowserTab, becomes_true, css, wait }
 import ../helpers { has_stake, open_game, resume, text_of, throw, throw_each }
-import ../rules/plans { granting, stern_one_grain_under, tail_cut_off }
+import ../rules/plans { door_silted_up, granting, stern_one_grain_under, tail_cut_off }
 
 with test_tabs
 
@@ -144,4 +144,106 @@ test "two tabs that each grant a wish keep both marks" {
   throw(second, 60, 25)
   wait(6s)
   for tab in [first, second] { expect marked(tab) == "The Long Tail | Stem to Stern" }
+}
+
+fn calendar_of(tab: BrowserTab) -> Text { text_of(tab, "#day, #left, #area") }
+
+fn expect_verdict(tab: BrowserTab, headline: Str, area: Int) {
+  expect becomes_true(5s, () => tab.count(css("#verdict")) == 1)
+  expect text_of(tab, "#verdict h2") == headline and text_of(tab, "#area strong") == "{area}"
+}
+
+test "free play carries on as a wish, which is granted, marked and played again" {
+  set_time_limit(5m)
+  tab = open_game()
+  throw_each(tab, "17: 15 18 21 24 27; 30: 14 17")
+  ledger = text_of(tab, "#ledger dd")
+  expect not has_stake(tab, 66, 17)
+  tab.click("The Long Tail")
+  expect not is_asking(tab) and text_of(tab, "#ledger dd") == ledger
+  expect calendar_of(tab) == "Day 8 | 13 mudballs left | 99 of 240 sq ft"
+  expect text_of(tab, "#standing li") == "Stake: 65 grains under water" and is_explaining(tab)
+  wait(250ms)
+  expect has_stake(tab, 66, 17)
+
+  throw_each(tab, "30: 20 23 26; 43: 14 17 20 23 26; 56: 13 16 19 22 25")
+  expect_verdict(tab, "The wish is granted!", 472)
+  expect marked(tab) == "The Long Tail"
+  tab.click("Play again")
+  expect chosen(tab) == "The Long Tail" and text_of(tab, "#left") == "20 mudballs left"
+}
+
+test "a wish that's taken on the last morning is the only one that's judged, or in the time-lapse" {
+  set_time_limit(10m)
+  tab = open_game()
+  resume(tab, :stem_to_stern, granting(:long_tail), days: 19)
+  expect calendar_of(tab) == "Day 20 | 1 mudball left | 475 of 240 sq ft"
+  expect text_of(tab, "#standing li")
+    == "Upstream stake: 25 grains under water | Downstream stake: 4 grains under water"
+  wait(250ms)
+  expect has_stake(tab, 8, 23) and has_stake(tab, 68, 19)
+  tab.click("The Long Tail")
+  expect text_of(tab, "#standing li") == "Stake: on the island"
+
+  throw_each(tab, "56: 25")
+  expect_verdict(tab, "The wish is granted!", 472)
+  expect marked(tab) == "The Long Tail"
+  for frame in 0..=98 {
+    tab.type("Time-lapse", "{frame}")
+    wait(250ms)
+    expect has_stake(tab, 66, 17) and not has_stake(tab, 8, 23) and not has_stake(tab, 68, 19)
+  }
+}
+
+test "a season that has changed its wish twice comes back with the last" {
+  set_time_limit(5m)
+  tab = open_game()
+  tab.click("The Long Tail")
+  throw_each(tab, "16: 18 21 24 27; 27: 18 21 24 27; 38: 17 20")
+  tab.click("Free play")
+  tab.click("Stem to Stern")
+  tab.reload()
+  expect becomes_true(6s, () => text_of(tab, "#day") == "Day 11")
+  expect chosen(tab) == "Stem to Stern" and text_of(tab, "#area") == "219 of 240 sq ft"
+  expect text_of(tab, "#standing li")
+    == "Upstream stake: 9 grains under water | Downstream stake: 63 grains under water"
+
+  throw_each(tab, "38: 23 26; 49: 16 19 22 25; 60: 16 19 22 25")
+  expect_verdict(tab, "The wish is granted!", 451)
+  expect marked(tab) == "Stem to Stern"
+}
+
+test "a season that turns to free play during the flood gets free play's verdict" {
+  set_time_limit(5m)
+  tab = open_game()
+  resume(tab, :front_door, door_silted_up, days: 19)
+  throw_each(tab, "58: 22")
+  tab.click("Free play")
+  expect not is_asking(tab) and text_of(tab, "#day") == "The flood"
+  expect_verdict(tab, "The muskrat has a home!", 310)
+  expect text_of(tab, ".verdict button") == "Play again | On to Mink Narrows" and marked(tab) == ""
+}
+
+test "after the verdict, a wish starts a new season, and the old one doesn't earn its mark" {
+  set_time_limit(5m)
+  tab = open_game()
+  throw_each(tab, granting(:long_tail))
+  expect_verdict(tab, "The muskrat has a home!", 472)
+  tab.click("The Long Tail")
+  expect chosen(tab) == "The Long Tail" and marked(tab) == ""
+  expect calendar_of(tab) == "Day 1 | 20 mudballs left | 0 of 240 sq ft"
+  expect text_of(tab, "#pool small") == "Best: 472 sq ft"
+}
+
+test "another stretch still asks first, and keeping on leaves the season as it was" {
+  tab = open_game()
+  tab.click("Stem to Stern")
+  throw_each(tab, "30: 22")
+  tab.hover(css("#bend"))
+  before = tab.screen()
+  tab.click(css("#bend"))
+  expect is_asking(tab) and not tab.has_text(css("dialog"), "rope")
+  tab.click("Keep playing")
+  expect chosen(tab) == "Stem to Stern" and text_of(tab, "#left") == "19 mudballs left"
+  expect tab.screen() == before
 }
