@@ -13,6 +13,9 @@ import ./panels/verdict { Verdict }
 import ./panels/wish_picker { WishPicker }
 import ./scene { Scene }
 
+// A season under way is never given up unless the player is asked first.
+claim before game.start(_, _) { dialog.confirm returned true or not game.is_under_way }
+
 view Page() {
   <main>
     <header>

@@ -46,7 +46,7 @@ fn save() {
   diary.write(Diary { reach: @season.creek.reach, wish: @season.wish, throws })
 }
 
-pub fn start(reach: Reach, wish: Wish?) {
+fn start(reach: Reach, wish: Wish?) {
   @season = Season(reach, wish: wish)
   @flight = none
   @backlog = []
