@@ -86,9 +86,16 @@ The creek is 80 cells by 44, and a cell is a square foot. The water runs in tick
 - **There are twenty mudballs,** one a day. Each adds exactly 1,250 grains, within two cells of its
   target. In the morning a throw is refused exactly when it's at grass or inside a rope, and open water
   is never grass. A refused throw changes nothing.
-- **No mudball drops a grain within three columns and three rows of a stake.**
+- **No mudball drops a grain within three columns and three rows of a stake,** even one that was thrown
+  before the wish was chosen.
 - **A wish never changes the creek.** It starts as free play does, and each accepted throw and each
   tick leave the two the same, grain for grain.
+- **Changing the wish changes nothing else.** After it, each tick, and each throw that both wishes
+  allow, make the same creek as if it had never changed. A season can take a wish exactly when its flood
+  hasn't ended, the wish is of its stretch or is free play, and no throw lies inside that wish's ropes.
+  Counting the throws that have yet to land is the page's job, and is only tested.
+- **No button starts a new season over one that's under way, unless the player has said yes.** Telling
+  whether one is under way is only tested.
 - **Only fast water lifts silt, and only slow water drops it.** Over a whole tick, slides apart, a
   cell loses ground only if its water is fast, and gains only if it's slow. The trickle through
   dry ground counts as water.
@@ -112,8 +119,8 @@ The creek is 80 cells by 44, and a cell is a square foot. The water runs in tick
 - **The meter's margin and the shortfall's oval are worked out right,** from the areas that they're
   given. The oval is true to a thousandth of a square foot.
 
-The proofs stop at the water's speeds, which they take as they come, and at the page. So these are
-only tested:
+The proofs stop at the water's speeds, which they take as they come, and, but for asking before a season
+is given up, at the page. So these are only tested:
 
 - The water's behavior: the same amount passes every column of a deep channel, fast water does lift
   silt and slow water does drop it, and floating silt keeps pace with the water, at no more than a
@@ -122,8 +129,11 @@ only tested:
   run to their end.
 - That the stakes and buoys are where the table says, that each wish can be granted, and that those six
   seasons make the creek that they did before there were wishes.
-- That a season comes back, grain for grain and with its wish, after a reload or in a new tab, and that
-  a granted wish keeps its mark.
+- That a season comes back, grain for grain and with its last wish, after a reload or in a new tab, and
+  that a granted wish keeps its mark.
+- That the buttons carry a season on in the morning, with a mudball in the air, while the water runs, in
+  the flood and while it's being brought back, and that only its last wish is marked, or drawn in any
+  frame of the time-lapse. A season that has ended can't be judged again by way of a reload.
 - All that the page does and shows, including that it keeps the water running. Tests throw by pointer,
   finger and keys, and read back the figures, the chart and pixels of the canvas. They play seasons
   that end with room to spare, exactly enough, one square foot short, far short and with no island.
