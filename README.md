@@ -78,7 +78,11 @@ the island to a marked spot. Places are (column, row), from 0 at the upstream en
 ## The rules
 
 The creek is 80 cells by 44, and a cell is a square foot. The water runs in ticks: 120 on a fair day,
-150 in rain and 420 in the flood. These are proved, for every way of playing:
+150 in rain and 420 in the flood.
+
+The rules below are proved for any throws and any changes of wish. The proofs cover how a season is
+worked out. They don't cover the page that takes your clicks, saves the season and shows it, except where
+the last rule says so.
 
 - **No grain is made or lost.** Silt is in whole grains, and no cell has fewer than none. What was
   there, was thrown and has washed in always equals what lies in the bed, is afloat and has washed
@@ -86,21 +90,20 @@ The creek is 80 cells by 44, and a cell is a square foot. The water runs in tick
 - **There are twenty mudballs,** one a day. Each adds exactly 1,250 grains, within two cells of its
   target. In the morning a throw is refused exactly when it's at grass or inside a rope, and open water
   is never grass. A refused throw changes nothing.
-- **No mudball drops a grain within three columns and three rows of a stake,** even one that was thrown
+- **No mudball drops a grain within three columns and three rows of a stake,** even if it was thrown
   before the wish was chosen.
-- **A wish never changes the creek.** It starts as free play does, and each accepted throw and each
-  tick leave the two the same, grain for grain.
-- **Changing the wish changes nothing else.** After it, each tick, and each throw that both wishes
-  allow, make the same creek as if it had never changed. A season can take a wish exactly when its flood
-  hasn't ended, the wish is of its stretch or is free play, and no throw lies inside that wish's ropes.
-  Counting the throws that have yet to land is the page's job, and is only tested.
-- **No button starts a new season over one that's under way, unless the player has said yes.** Telling
-  whether one is under way is only tested.
-- **Only fast water lifts silt, and only slow water drops it.** Over a whole tick, slides apart, a
-  cell loses ground only if its water is fast, and gains only if it's slow. The trickle through
-  dry ground counts as water.
+- **A wish never changes the creek.** The throws that it allows make the same creek as they do in free
+  play, grain for grain.
+- **Changing the wish changes nothing else.** The same throws go on to make the same creek, as long as
+  both wishes allow them.
+- **The wish can change until the flood ends,** to free play or to any wish of the same stretch, unless
+  a mudball has landed inside that wish's ropes. Counting one that's still in the air, or still being
+  brought back, is only tested.
+- **Only fast water lifts silt, and only slow water drops it.** In each tick, a cell loses ground only
+  if its water is fast, and gains only if it's slow. Ground that slides isn't counted, and the trickle
+  through dry ground counts as water.
 - **Only steep ground slides,** whatever the water's speed, and only down to the cell beside it. No
-  tick changes the backs of the banks.
+  tick changes the first row or the last, which are the backs of the banks.
 - **Silt never floats upstream,** and each move takes it only to the next cell. No proof limits how
   many moves it makes in a tick.
 - **The island is judged only after the whole flood.** By then all twenty mudballs are thrown, every
@@ -110,17 +113,21 @@ The creek is 80 cells by 44, and a cell is a square foot. The water runs in tick
   that's judged.
 - **The lodge goes on the largest connected dry patch that touches neither bank,** as the ground
   stands when the season ends. It's built exactly when that patch is large enough. Otherwise the
-  shortfall is exactly what's missing. The search for the patch always finishes, and breaks a tie as
-  is said below.
+  shortfall is exactly what's missing. The search for the patch always finishes, and follows the rule
+  for ties below.
 - **A wish is granted exactly when the lodge is built and every stake and buoy is met,** and never
   before the whole flood. Otherwise the reasons are the shortfall, if there is one, and each stake or
-  buoy that isn't met. Each morning and at the end, the standing that's worked out for each is true of
-  the ground, to the grain.
+  buoy that isn't met. Each morning and at the end, the standing of each stake and buoy matches the
+  ground, to the grain.
 - **The meter's margin and the shortfall's oval are worked out right,** from the areas that they're
   given. The oval is true to a thousandth of a square foot.
+- **A season under way is never given up unless the player is asked first.** Only part of this is
+  proved: the page's step for starting a new season waits for a yes if that tab's season is under way.
+  It's only tested that the page knows when one is, and that no button replaces it in some other way.
+  The proof doesn't protect the saved season, which another tab can overwrite without asking
+  ([REVIEWS.md](REVIEWS.md), bug 1).
 
-The proofs stop at the water's speeds, which they take as they come, and, but for asking before a season
-is given up, at the page. So these are only tested:
+Nothing is proved about how fast the water runs in each cell. These things are only tested:
 
 - The water's behavior: the same amount passes every column of a deep channel, fast water does lift
   silt and slow water does drop it, and floating silt keeps pace with the water, at no more than a
