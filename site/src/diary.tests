@@ -1,5 +1,8 @@
+import json
+import random
 import test_tabs { BrowserTab, becomes_true, css, wait }
-import ./helpers { open_game, text_of, throw_each }
+import ./helpers { open_game, text_of, throw, throw_each }
+import ./rules/grid { cell_at }
 
 with test_tabs
 
@@ -83,4 +86,80 @@ test "a page that can't save keeps its own season when the player returns to it"
   wait(1s)
   tab.show()
   expect_morning(tab, day_4)
+}
+
+// A page, and the season that was kept when the player last used it.
+data Visit { tab: BrowserTab, seen: Diary = Diary {} }
+
+// The page has to ask if there's a throw to lose, and the player may say either.
+fn answer(tab: BrowserTab, edit kept: Diary, fresh: Diary, edit rng: random.Rng) {
+  expect is_asking(tab) == not kept.throws.is_empty()
+  is_sure = not is_asking(tab) or rng.below(3) == 0
+  if is_asking(tab) {
+    tab.click(if is_sure { "Give it up" } else { "Keep playing" })
+  }
+
+  if is_sure { kept = fresh }
+}
+
+// Does one thing that the page offers, and changes `kept` as if the browser had no other page.
+fn Visit.act(self, edit kept: Diary, edit rng: random.Rng) {
+  match rng.below(8) {
+    0 => @tab.reload()
+    1 => {
+      reach = Reach.all[rng.below(3)]
+      @tab.click(css("#{reach.name}"))
+      if reach != kept.reach { answer(@tab, edit kept, Diary { reach }, edit rng) }
+    }
+    2 if not @seen.throws.is_empty() => {
+      @tab.click("Start over")
+      answer(@tab, edit kept, Diary { reach: kept.reach, wish: kept.wish }, edit rng)
+    }
+    3 | 4 => {
+      wish = Wish.all.filter(wish => wish.reach == @seen.reach)[rng.below(2)]
+      @tab.click(wish.title)
+      fresh = Diary { reach: wish.reach, wish }
+      if wish.reach == kept.reach {
+        kept = Diary { ..fresh, throws: kept.throws }
+      } else {
+        answer(@tab, edit kept, fresh, edit rng)
+      }
+    }
+    else => {
+      // This is water on every stretch, and outside every rope.
+      column = 16 + rng.below(18)
+      wait(1s)
+      expect becomes_true(5s, () => @tab.count(css("#surface.ready")) == 1)
+      throw(@tab, column, 22)
+      if @seen == kept {
+        kept = Diary { ..kept, throws: kept.throws + [cell_at(column, 22)] }
+      }
+    }
+  }
+}
+
+test "whatever is done in whichever page, they play one season, and lose no throw unasked" {
+  set_time_limit(10m)
+  var rng = random.new(each(0..3)), kept = Diary {}
+  var visits = List.filled_by(2, _ => Visit { tab: open_game() })
+  for visit in visits { visit.tab.click("Fast-forward") }
+  for _ in 0..16 {
+    edit visit = visits[rng.below(2)]
+
+    // Otherwise it's a window that has been in sight all along.
+    if rng.below(3) == 0 {
+      visit.tab.hide()
+      visit.tab.show()
+      visit.seen = kept
+    }
+
+    visit.act(edit kept, edit rng)
+    visit.seen = kept
+    tab = visit.tab
+    saved = tab.stored(:local, "mudballs.latest_season") else json.encode(Diary {})
+    expect json.decode<Diary>(saved) == kept and not is_asking(tab)
+    expect text_of(tab, "#left") == "{20 - kept.throws.size} mudballs left"
+    expect text_of(tab, ".reaches [aria-pressed=true] strong") == kept.reach.title
+    expect text_of(tab, ".wishes [aria-pressed=true]") == (kept.wish?.title else "Free play")
+  }
 }
