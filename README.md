@@ -13,13 +13,6 @@ one has only been tried in Chromium.
     stet prove
     stet release        # writes the site to site/dist
 
-## Open question
-
-- **Should a season carry on under a wish whose rope it has already thrown inside?** Today it can't,
-  since a player could then heap mud on a stake in free play, and switch to its wish for the star. The
-  page says why, and asks whether to start a new season. The alternative is to let it carry on, and
-  give up the rule that no mudball drops a grain within three columns and three rows of a stake.
-
 ## Playing
 
 - **Throw** by clicking the water, or slide a finger to aim and let go. A second finger calls the
@@ -31,8 +24,14 @@ one has only been tried in Chromium.
   shows what a lodge needs.
 - There are three stretches of creek, where a lodge needs 240, 280 and 300 square feet.
 - The browser keeps your best island on each, and your season until you start another. Leave during
-  a day or the flood, and you come back to the end of it. Each tab has its own season, and a new tab
-  takes up the one that was played last.
+  a day or the flood, and you come back to the end of it. A browser that's killed may lose the latest
+  throws.
+- **The browser keeps one season, for all its tabs.** A page that has fallen behind takes it up, with
+  its stretch and wish, when you return to that page, and always before it acts on a throw or a button.
+  Until then it saves and marks nothing. A question about the old season is withdrawn. A throw that was
+  aimed at the old picture is ignored and costs nothing, and so is one begun in the next half second.
+- **A page that can't save** says so, and plays on with its own season until it's closed or reloaded.
+  It saves that season at the next throw that finds room, unless another page has saved meanwhile.
 
 ## Wishes
 
@@ -122,10 +121,11 @@ the last rule says so.
 - **The meter's margin and the shortfall's oval are worked out right,** from the areas that they're
   given. The oval is true to a thousandth of a square foot.
 - **A season under way is never given up unless the player is asked first.** Only part of this is
-  proved: the page's step for starting a new season waits for a yes if that tab's season is under way.
-  It's only tested that the page knows when one is, and that no button replaces it in some other way.
-  The proof doesn't protect the saved season, which another tab can overwrite without asking
-  ([REVIEWS.md](REVIEWS.md), bug 1).
+  proved. The page's step for starting a new season waits for a yes if the season is under way. Nothing
+  is saved unless the step for taking up the kept season has run first, or marked unless the page has
+  first found that it isn't behind. It's only tested that the page knows when a season is under way and
+  when it's behind, that it takes up the right season, that it looks again after a question, and that
+  no button replaces a season in some other way.
 
 Nothing is proved about how fast the water runs in each cell. These things are only tested:
 
@@ -138,6 +138,8 @@ Nothing is proved about how fast the water runs in each cell. These things are o
   seasons make the creek that they did before there were wishes.
 - That a season comes back, grain for grain and with its last wish, after a reload or in a new tab, and
   that a granted wish keeps its mark.
+- That two pages play one season and drop none of its throws, through random throws, buttons, answers
+  and reloads, after Back, and when storage is full.
 - That the buttons carry a season on in the morning, with a mudball in the air, while the water runs, in
   the flood and while it's being brought back, and that only its last wish is marked, or drawn in any
   frame of the time-lapse. A season that has ended can't be judged again by way of a reload.

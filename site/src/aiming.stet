@@ -12,11 +12,13 @@ pub live is_at_rope = @target is some(cell) and is_roped_off(game.season.wish, c
 live has_ropes = game.season.wish is not none and game.outcome is none
 pub live warns_of_rope = @has_ropes and (@is_at_rope or keep_warning.running)
 
+data Press { pointer: Int, at: F64 }
+
 var pointers_down = Set<Int>()
 
 // This one throws when it's let go, so a finger can slide to aim. A second finger makes it a pinch,
 // and then there's none until they've all come up.
-var held_pointer: Int? = none
+var held: Press? = none
 
 fn cell_under(event: PointerEvent) -> Cell? {
   (x, y) = (event.x / event.width, event.y / event.height)
@@ -28,22 +30,28 @@ fn cell_under(event: PointerEvent) -> Cell? {
 pub fn press(event: PointerEvent) {
   if event.button != 0 or event.ctrl { return }
   @pointers_down.add(event.id)
-  @held_pointer = if @pointers_down.size == 1 { event.id } else { none }
+  @held = if @pointers_down.size == 1 {
+    Press { pointer: event.id, at: event.time_stamp }
+  } else {
+    none
+  }
+
   move(event)
 }
 
 pub fn move(event: PointerEvent) {
-  is_pinching = @held_pointer is none and not @pointers_down.is_empty()
+  is_pinching = @held is none and not @pointers_down.is_empty()
   @target = if is_pinching { none } else { cell_under(event) }
 }
 
 pub fn release(event: PointerEvent) {
   _ = @pointers_down.swap_remove(event.id)
-  if @held_pointer != event.id { return }
-  @held_pointer = none
+  began = @held else return
+  if began.pointer != event.id { return }
+  @held = none
   cell = cell_under(event) else return
   if is_roped_off(game.season.wish, cell) { keep_warning() } else { keep_warning.stop() }
-  game.fling(cell)
+  game.fling(cell, began.at)
 }
 
 // A finger's sight goes when it's lifted, so a tap would leave no time to read why it was refused.
@@ -55,7 +63,7 @@ action keep_warning() {
 
 pub fn cancel(event: PointerEvent) {
   _ = @pointers_down.swap_remove(event.id)
-  @held_pointer = none
+  @held = none
   @target = none
 }
 
@@ -68,7 +76,7 @@ pub fn press_key(event: KeyEvent, is_upright: Bool) {
     "ArrowUp" => nudge(0, -stride, is_upright)
     "ArrowDown" => nudge(0, stride, is_upright)
     // A key that's held down would spend every mudball.
-    "Enter" | " " => if not event.repeat { throw_at_target() }
+    "Enter" | " " => if not event.repeat { throw_at_target(event.time_stamp) }
     else => return
   }
 
@@ -82,6 +90,6 @@ fn nudge(right: Int, down: Int, is_upright: Bool) {
 }
 
 // With no target showing, the first press only brings one up.
-fn throw_at_target() {
-  if @target is some(cell) { game.fling(cell) } else { @target = first_target }
+fn throw_at_target(pressed_at: F64) {
+  if @target is some(cell) { game.fling(cell, pressed_at) } else { @target = first_target }
 }

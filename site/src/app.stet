@@ -1,6 +1,7 @@
 import widgets/dialog
 import widgets/tooltips
 import ./advice { advice_for }
+import ./diary
 import ./game
 import ./panels/calendar { Calendar }
 import ./panels/island_meter { IslandMeter }
@@ -11,10 +12,16 @@ import ./panels/standing_list { StandingList }
 import ./panels/toolbar { Toolbar }
 import ./panels/verdict { Verdict }
 import ./panels/wish_picker { WishPicker }
+import ./records
 import ./scene { Scene }
 
 // A season under way is never given up unless the player is asked first.
 claim before game.start(_, _) { dialog.confirm returned true or not game.is_under_way }
+
+// A page that has fallen behind saves and marks nothing.
+claim before diary.write(_) { game.take_up called }
+claim before records.note(_, _) { diary.is_behind returned false }
+claim before records.note_granted(_) { diary.is_behind returned false }
 
 view Page() {
   <main>

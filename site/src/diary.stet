@@ -12,15 +12,26 @@ pub data Diary { reach: Reach = :pool, wish: Wish? = none, throws: List<Cell> = 
 
 Diary is Json
 
-// Each tab has its own, so that a reload never brings back another tab's season.
-live own = storage.slot("mudballs.season", Diary {}, area: :session, shows_notice: false)
-live latest = storage.slot("mudballs.latest_season", Diary {})
+// Every page in the browser shares this one.
+live stored = storage.slot("mudballs.latest_season", Diary {})
 
-pub fn read_back() -> Diary { @own.found else @latest.value }
+// The season as this page last read or wrote it.
+pub var known = @stored.value
 
-pub fn write(diary: Diary) {
-  @own.set(diary)
-  @latest.set(diary)
+// Whether another page has saved a season since. After a save has failed, the slot holds on to this
+// page's value, so a page is never behind while it has throws that it couldn't save.
+pub fn is_behind() -> Bool {
+  @stored.read_again()
+  @stored.found is some(found) and found != @known
 }
 
-task adopt_latest { @own.set(read_back()) }
+pub fn read_back() -> Diary {
+  @known = @stored.value
+  @known
+}
+
+// Unlike `set`, `change` won't erase what another page saved while this one couldn't.
+pub fn write(diary: Diary) {
+  @stored.change(it => it = copy diary)
+  @known = diary
+}

@@ -1,8 +1,9 @@
 import json
 import random
 import test_tabs { BrowserTab, becomes_true, css, wait }
-import ./helpers { open_game, text_of, throw, throw_each }
+import ./helpers { aim, open_game, return_to, text_of, throw, throw_each }
 import ./rules/grid { cell_at }
+import ./rules/plans { throws_of }
 
 with test_tabs
 
@@ -82,9 +83,81 @@ test "a page that can't save keeps its own season when the player returns to it"
   tab.set_storage_full(true)
   throw_each(tab, "17: 21")
   expect tab.has_text(css("body"), "couldn't be saved")
-  tab.hide()
+  return_to(tab)
+  expect_morning(tab, day_4)
+}
+
+// A page that's frozen, or in the back/forward cache, isn't told of a save.
+fn save_unheard(tab: BrowserTab, plan: Str) {
+  saved = json.encode(Diary { throws: throws_of(plan) })
+  tab.store(:local, "mudballs.latest_season", saved, is_heard: false)
+}
+
+test "a yes to a question about an older season gives up nothing" {
+  set_time_limit(2m)
+  tab = open_game()
+  throw_each(tab, "17: 15")
+  tab.click("Start over")
+  save_unheard(tab, "17: 15 18 21")
+  tab.click("Give it up")
+  expect_morning(tab, day_4)
+}
+
+test "a throw that was aimed at the old picture costs nothing, even if the new one is there first" {
+  set_time_limit(2m)
+  tab = open_game()
+  tab.set_frame_rate(20)
+  aim(tab, 30, 22)
+  save_unheard(tab, "17: 15")
+  match each("key", "held press", "click that brings the window forward") {
+    "key" => tab.press_in(css("#surface"), "enter")
+    "held press" => {
+      tab.pointer_down()
+      return_to(tab)
+      wait(1s)
+      tab.pointer_up()
+    }
+    else => {
+      return_to(tab)
+      expect becomes_true(300ms, () => tab.count(css("#surface.ready")) == 1)
+      throw(tab, 30, 22)
+    }
+  }
+
   wait(1s)
-  tab.show()
+  expect text_of(tab, "#day, #left") == "Day 2 | 19 mudballs left"
+  throw(tab, 30, 22)
+  expect text_of(tab, "#left") == "18 mudballs left"
+}
+
+test "a page that couldn't save drops neither its own throws nor another page's" {
+  set_time_limit(5m)
+  tab = open_game()
+  tab.set_storage_full(true)
+  throw_each(tab, "17: 15 18")
+  tab.set_storage_full(false)
+  play_in_another_tab("30: 22")
+  saved = tab.stored(:local, "mudballs.latest_season")
+  return_to(tab)
+  throw_each(tab, "17: 21")
+  expect_morning(tab, day_4)
+  expect saved is not none and tab.stored(:local, "mudballs.latest_season") == saved
+}
+
+test "a page saves its whole season once there's room, or after the saved one is lost" {
+  set_time_limit(5m)
+  tab = open_game()
+  throw_each(tab, "17: 15")
+  match each("full", "erased", "garbled") {
+    "full" => tab.set_storage_full(true)
+    "erased" => tab.store(:local, "mudballs.latest_season", none)
+    else => tab.store(:local, "mudballs.latest_season", "mud")
+  }
+
+  throw_each(tab, "17: 18")
+  tab.set_storage_full(false)
+  throw_each(tab, "17: 21")
+  tab.reload()
   expect_morning(tab, day_4)
 }
 
@@ -148,8 +221,7 @@ test "whatever is done in whichever page, they play one season, and lose no thro
 
     // Otherwise it's a window that has been in sight all along.
     if rng.below(3) == 0 {
-      visit.tab.hide()
-      visit.tab.show()
+      return_to(visit.tab)
       visit.seen = kept
     }
 

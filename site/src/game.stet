@@ -1,4 +1,5 @@
 // The season that's being played, and the clock that moves it along.
+import browser
 import widgets/dialog
 import ./advice { thrown_inside_rope }
 import ./diary { Diary }
@@ -13,10 +14,13 @@ const ticks_a_second = 50.0
 const flight_seconds = 0.6
 const hurried_pace = 4.0
 
+// A press that comes this soon after the picture has changed was meant for what was there before.
+pub const reaction_ms = 500.0
+
 // A mudball in the air. Its progress runs from 0 to 1.
 pub data Flight { target: Cell, progress: F64 = 0.0 }
 
-pub var season = Season(diary.read_back().reach, wish: diary.read_back().wish)
+pub var season = Season(diary.known.reach, wish: diary.known.wish)
 pub var flight: Flight? = none
 pub var is_hurried = false
 pub var shows_speeds = false
@@ -25,7 +29,10 @@ pub var shows_speeds = false
 pub var is_wish_new = false
 
 // The throws of a saved season that have yet to be played again.
-var backlog = diary.read_back().throws
+var backlog = diary.known.throws
+
+// When this page last took up another's season, on the clock that events are stamped by.
+var taken_up_at: F64? = none
 
 // The fraction of a tick that the last frame left over.
 var ticks_due = 0.0
@@ -46,15 +53,37 @@ fn save() {
   diary.write(Diary { reach: @season.creek.reach, wish: @season.wish, throws })
 }
 
-fn start(reach: Reach, wish: Wish?) {
-  @season = Season(reach, wish: wish)
+fn show(saved: Diary) {
+  @season = Season(saved.reach, wish: saved.wish)
   @flight = none
-  @backlog = []
+  @backlog = saved.throws
   @is_wish_new = false
+}
+
+// Takes up the kept season if this page has fallen behind it, and returns whether it had.
+fn take_up() -> ignorable Bool {
+  if not diary.is_behind() { return false }
+  ask_to_start.stop()
+  show(diary.read_back())
+  @taken_up_at = window.performance.now()
+  true
+}
+
+// A page that's only in sight stays behind, or it would judge a season whose flood is still running
+// in another window.
+task take_up_on_return {
+  loop {
+    await Window.wait_for(["focus", "pageshow", "visibilitychange", "click"])
+    if Window.is_visible() { take_up() }
+  }
+}
+
+fn start(reach: Reach, wish: Wish?) {
+  show(Diary { reach, wish })
   save()
 }
 
-pub action ask_to_start(reach: Reach, wish: Wish?, why: Text = "") {
+action ask_to_start(reach: Reach, wish: Wish?, why: Text = "") {
   skip if running
 
   if @is_under_way {
@@ -64,30 +93,56 @@ pub action ask_to_start(reach: Reach, wish: Wish?, why: Text = "") {
       accept: "Give it up",
       decline: "Keep playing",
     )
-    if not is_sure { return }
+
+    // Another page may have played on while the question was open.
+    if take_up() or not is_sure { return }
   }
 
   start(reach, wish)
 }
 
+pub fn start_over() {
+  take_up()
+  ask_to_start(@season.creek.reach, @season.wish)
+}
+
+pub fn choose_reach(reach: Reach) {
+  take_up()
+  if reach != @season.creek.reach { ask_to_start(reach, none) }
+}
+
+pub fn move_on(reach: Reach, wish: Wish?) {
+  take_up()
+  ask_to_start(reach, wish)
+}
+
 pub fn choose_wish(wish: Wish?) {
+  take_up()
+  if wish == @season.wish { return }
+
+  // The season that has just been taken up may be on another stretch than the button's.
+  reach = wish?.reach else @season.creek.reach
+
   // A saved season with every mudball thrown comes back past its flood, and keeps its verdict.
   has_ended = @outcome is not none or (@is_catching_up and @mudballs_left == 0)
-  if has_ended {
-    ask_to_start(@season.creek.reach, wish)
+  if has_ended or reach != @season.creek.reach {
+    ask_to_start(reach, wish)
   } else if @season.can_change_wish(wish, yet_to_land: @yet_to_land) {
     @season.change_wish(wish)
     @is_wish_new = @season.phase is :aiming and @flight is none
     save()
   } else {
-    ask_to_start(@season.creek.reach, wish, why: thrown_inside_rope)
+    ask_to_start(reach, wish, why: thrown_inside_rope)
   }
 }
 
 pub fn toggle_hurry() { @is_hurried = not @is_hurried }
 pub fn toggle_speeds() { @shows_speeds = not @shows_speeds }
 
-pub fn fling(target: Cell) {
+// `pressed_at` is the time stamp of the press that began the throw.
+pub fn fling(target: Cell, pressed_at: F64) {
+  take_up()
+  if @taken_up_at is some(change) and pressed_at < change + reaction_ms { return }
   if @is_ready and @season.can_throw(target) {
     @flight = Flight { target }
     @is_wish_new = false
@@ -150,6 +205,7 @@ fn flow(seconds: F64) {
 task note_record {
   run while @season.phase is :over
 
+  if diary.is_behind() { return }
   records.note(@season.creek.reach, @season.island.size)
   if @is_granted and @season.wish is some(wish) { records.note_granted(wish) }
 }

@@ -1,7 +1,9 @@
 import json
 import random
 import test_tabs { BrowserTab, becomes_true, css, wait }
-import ./helpers { by_the_rules, in_pairs, open_game, paint_at, play_to_flood, text_of, throw }
+import ./helpers {
+  by_the_rules, in_pairs, open_game, paint_at, play_to_flood, return_to, text_of, throw,
+}
 import ./rules/grid { cell_at, column_of, row_of }
 import ./rules/plans { granting, play_on, stern_one_grain_under, throws_of }
 
@@ -85,10 +87,10 @@ test "whatever was played, and whenever the player left, they come back to that 
   }
 }
 
-test "a change of wish is saved with every throw, whenever it's made, and only in its own tab" {
+test "a change of wish is saved with every throw, whenever it's made, and for every tab" {
   set_time_limit(5m)
   var sitting = Sitting { tab: open_game(), season: Season(:pool) }
-  other = Sitting { tab: open_game(), season: Season(:pool) }
+  other = open_game()
 
   // The mudball is still in the air, or the day is running, or it's the next morning.
   for turn, pause in [0s, 1500ms, 4500ms] {
@@ -99,30 +101,24 @@ test "a change of wish is saved with every throw, whenever it's made, and only i
     sitting.expect_shown()
   }
 
-  other.tab.reload()
-  other.expect_shown()
-  Sitting { tab: open_game(), season: sitting.season }.expect_shown()
+  other.reload()
+  for tab in [other, open_game()] { Sitting { tab, season: sitting.season }.expect_shown() }
 }
 
-test "two tabs that play at once each keep their own season, and a new one gets the latest" {
+test "two tabs that take turns play one season, even if one is left with a mudball in the air" {
   set_time_limit(5m)
-  var sittings = List.filled_by(2, _ => Sitting { tab: open_game(), season: Season(:pool) })
-  sittings[1].start_on(:narrows)
-  for column in [20, 30] {
-    for edit sitting in sittings { sitting.lob(column, 22) }
-    wait(4s)
-    for sitting in sittings {
-      sitting.tab.reload()
-      sitting.expect_shown()
-    }
+  tabs = [open_game(), open_game()]
+  var sitting = Sitting { tab: tabs[0], season: Season(:pool) }
+  sitting.start_on(:narrows)
+  sitting.wish_for(:in_neck)
+  for turn, column in [20, 25, 30] {
+    wait(1s)
+    sitting.lob(column, 22)
+    sitting.tab.hide()
+    sitting.tab = tabs[(turn + 1) % 2]
+    return_to(sitting.tab)
+    sitting.expect_shown()
   }
-
-  // Once a tab has taken a season up, it keeps it even before its first throw.
-  sittings[1].tab.close()
-  sittings[1].tab = open_game()
-  sittings[0].lob(40, 22)
-  sittings[1].tab.reload()
-  sittings[1].expect_shown()
 }
 
 test "a player who leaves during the flood, or after it, gets the verdict, record and time-lapse" {
@@ -228,7 +224,7 @@ test "a season that has ended can't be judged by another wish while it's being b
   set_time_limit(2m)
   tab = open_game()
   saved = Diary { throws: throws_of(granting(:long_tail)) }
-  tab.store(:session, "mudballs.season", json.encode(saved))
+  tab.store(:local, "mudballs.latest_season", json.encode(saved))
   tab.reload()
   tab.click("The Long Tail")
   expect text_of(tab, ".invitation") == catching_up
@@ -246,7 +242,7 @@ fn halfway_back(first_column: Int = 20) -> Sitting {
   }
 
   tab = open_game()
-  tab.store(:session, "mudballs.season", json.encode(Diary { throws: saved.throws }))
+  tab.store(:local, "mudballs.latest_season", json.encode(Diary { throws: saved.throws }))
   tab.reload()
   expect tab.is_visible(catching_up)
   Sitting { tab, season: saved }

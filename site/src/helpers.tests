@@ -14,6 +14,12 @@ pub fn open_game() -> BrowserTab {
   tab
 }
 
+// The player looks at another tab, and comes back.
+pub fn return_to(tab: BrowserTab) {
+  tab.hide()
+  tab.show()
+}
+
 // Where the middle of a cell is on a creek that runs from left to right.
 pub fn pixel_of(tab: BrowserTab, column: Int, row: Int) -> (F64, F64) {
   box = tab.bounding_box(css("#surface"))
@@ -95,7 +101,7 @@ pub fn by_the_rules(plan: fn(Int) -> (Int, Int)) -> Season {
 // Opens a season as if it had been saved after this many days, which is quicker than playing it.
 pub fn resume(tab: BrowserTab, wish: Wish, plan: Str, days: Int = 20) {
   saved = Diary { reach: wish.reach, wish, throws: throws_of(plan)[..days] }
-  tab.store(:session, "mudballs.season", json.encode(saved))
+  tab.store(:local, "mudballs.latest_season", json.encode(saved))
   tab.reload()
   expect becomes_true(6s, () => not tab.is_visible("Bringing back your season…"))
 }

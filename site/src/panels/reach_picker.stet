@@ -7,12 +7,11 @@ import ../rules/reaches { Reach }
 pub view ReachPicker() {
   <div class="reaches" role="group" aria-label="Stretch of creek">
     for reach in Reach.all {
-      is_chosen = reach == game.season.creek.reach
       best = records.best_on(reach)
       <button
         id={reach.name}
-        aria-pressed={is_chosen}
-        on.click={if not is_chosen { game.ask_to_start(reach, none) }}
+        aria-pressed={reach == game.season.creek.reach}
+        on.click={game.choose_reach(reach)}
       >
         <strong>
           {reach.title}

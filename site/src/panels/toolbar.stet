@@ -13,10 +13,7 @@ pub view Toolbar() {
     <button aria-pressed={game.is_hurried} on.click={game.toggle_hurry()}>
       <Icon name={icons.fast_forward}/>"Fast-forward"
     </button>
-    <button
-      disabled={not game.is_under_way}
-      on.click={game.ask_to_start(game.season.creek.reach, game.season.wish)}
-    >
+    <button disabled={not game.is_under_way} on.click={game.start_over()}>
       <Icon name={icons.rotate_ccw}/>"Start over"
     </button>
     <button

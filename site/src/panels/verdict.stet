@@ -21,15 +21,15 @@ pub view Verdict(outcome: Outcome) {
         <p id="reasons">{describe_reasons(reasons, chosen)}</p>
       }
     </div>
-    <button class="end" on.click={game.ask_to_start(reach, wish)}>"Play again"</button>
+    <button class="end" on.click={game.start_over()}>"Play again"</button>
     if wish is some(chosen) {
       if game.is_granted and Wish.all.get(Int(chosen) + 1) is some(next) {
-        <button class="primary" on.click={game.ask_to_start(next.reach, next)}>
+        <button class="primary" on.click={game.move_on(next.reach, next)}>
           "Next wish: {next.title}"
         </button>
       }
     } else if outcome is :built(_) and Reach.all.get(Int(reach) + 1) is some(next) {
-      <button class="primary" on.click={game.ask_to_start(next, none)}>"On to {next.title}"</button>
+      <button class="primary" on.click={game.move_on(next, none)}>"On to {next.title}"</button>
     }
   </div>
 }

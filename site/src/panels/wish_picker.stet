@@ -17,12 +17,10 @@ pub view WishPicker() {
 }
 
 view Choice(wish: Wish?) {
-  is_chosen = wish == game.season.wish
-
   <button
     id={wish?.name else "free_play"}
-    aria-pressed={is_chosen}
-    on.click={if not is_chosen { game.choose_wish(wish) }}
+    aria-pressed={wish == game.season.wish}
+    on.click={game.choose_wish(wish)}
   >
     {wish?.title else "Free play"}
     if wish is some(offered) and records.was_granted(offered) {

@@ -137,13 +137,21 @@ test "only a granted wish is marked, and the mark outlasts a later failure and a
 test "two tabs that each grant a wish keep both marks" {
   set_time_limit(5m)
   (first, second) = (open_game(), open_game())
-  resume(first, :long_tail, granting(:long_tail), days: 19)
-  resume(second, :stem_to_stern, granting(:stem_to_stern), days: 19)
-  for tab in [first, second] { tab.click("Fast-forward") }
-  throw(first, 56, 25)
-  throw(second, 60, 25)
-  wait(6s)
+  resume(first, :long_tail, granting(:long_tail))
+  resume(second, :stem_to_stern, granting(:stem_to_stern))
   for tab in [first, second] { expect marked(tab) == "The Long Tail | Stem to Stern" }
+}
+
+test "a flood that ends in a page that has fallen behind marks nothing" {
+  set_time_limit(5m)
+  tab = open_game()
+  resume(tab, :long_tail, granting(:long_tail), days: 19)
+  throw_each(tab, "56: 25")
+  tab.store(:local, "mudballs.latest_season", `{"reach": "bend"}`)
+  expect_verdict(tab, "The wish is granted!", 472)
+  expect marked(tab) == "" and text_of(tab, "#pool small") == "Wide and gentle"
+  tab.click("Pause")
+  expect calendar_of(tab) == "Day 1 | 20 mudballs left | 0 of 280 sq ft"
 }
 
 fn calendar_of(tab: BrowserTab) -> Text { text_of(tab, "#day, #left, #area") }
