@@ -118,6 +118,34 @@ test "a touch spends a mudball exactly when it's made with one finger" {
   }
 }
 
+// Clicks a button that lies over the creek, and clicks again without moving.
+fn double_click(tab: BrowserTab, button: Str, gap: Duration) {
+  expect tab.bounding_box(button).overlaps(tab.bounding_box(css("#surface")))
+  tab.click(button)
+  wait(gap)
+  tab.pointer_down()
+  tab.pointer_up()
+  wait(1s)
+}
+
+test "a double click on either answer throws nothing, and a click a second later counts" {
+  set_time_limit(2m)
+  gap = each(80ms, 200ms)
+  tab = open_game()
+  tab.click("Stem to Stern")
+  wait(1s)
+  throw(tab, 30, 22)
+  wait(4s)
+  tab.click(css("#bend"))
+  double_click(tab, "Keep playing", gap)
+  expect text_of(tab, "#day, #left") == "Day 2 | 19 mudballs left"
+  tab.click(css("#bend"))
+  double_click(tab, "Give it up", gap)
+  expect text_of(tab, "#day, #left, #area") == "Day 1 | 20 mudballs left | 0 of 280 sq ft"
+  throw(tab, 30, 22)
+  expect text_of(tab, "#left") == "19 mudballs left"
+}
+
 const roped_off = "Roped off. Only the creek may build this near a stake."
 
 test "aiming inside a rope says why not, and a throw there costs nothing" {
