@@ -1,6 +1,7 @@
 import random
-import test_tabs { BrowserTab, css, wait }
-import ./helpers { aim, open_game, paint_at, paint_of, pixel_of, text_of, throw }
+import test_tabs { BrowserTab, becomes_true, css, wait }
+import ./helpers { aim, open_game, paint_at, paint_of, pixel_of, resume, text_of, throw }
+import ./rules/plans { granting }
 
 with test_tabs
 
@@ -144,6 +145,55 @@ test "a double click on either answer throws nothing, and a click a second later
   expect text_of(tab, "#day, #left, #area") == "Day 1 | 20 mudballs left | 0 of 280 sq ft"
   throw(tab, 30, 22)
   expect text_of(tab, "#left") == "19 mudballs left"
+}
+
+fn press_on_water(tab: BrowserTab, by_finger: Bool, edit rng: random.Rng, held_for: Duration = 0s) {
+  (x, y) = pixel_of(tab, 16 + rng.below(18), 20 + rng.below(5))
+  if by_finger {
+    tab.finger_down(css("#surface"), x, y)
+  } else {
+    tab.point_at(css("#surface"), x, y)
+    tab.pointer_down()
+  }
+
+  wait(held_for)
+  if by_finger { tab.finger_up() } else { tab.pointer_up() }
+}
+
+// The second press is put on the water, wherever the button was, so that no layout can hide a slip.
+test "the second half of a double click or tap throws nothing, whichever button had the first" {
+  set_time_limit(10m)
+  by_finger = each(false, true)
+  var rng = random.new(if by_finger { 1 } else { 0 })
+  tab = open_game()
+  resume(tab, :long_tail, granting(:long_tail))
+  rounds: List<List<Text>> = [
+    [if by_finger { "Next wish: Stem to Stern" } else { "Play again" }],
+    ["Fast-forward"],
+    ["Show the current"],
+    ["Sound"],
+    ["Free play"],
+    ["Start over", "Keep playing"],
+    ["Start over", "Give it up"],
+    [css("#narrows"), "Give it up"],
+    ["In the Neck"],
+  ]
+
+  for buttons in rounds {
+    for button in buttons {
+      wait(1s)
+      if by_finger { tab.tap(button) } else { tab.click(button) }
+    }
+
+    left = text_of(tab, "#left")
+    wait(Duration.from_ms(rng.below(400)))
+    press_on_water(tab, by_finger, edit rng, held_for: 1s * rng.below(2))
+    expect text_of(tab, "#left") == left
+    wait(600ms)
+    press_on_water(tab, by_finger, edit rng)
+    expect text_of(tab, "#left") != left
+    expect becomes_true(5s, () => tab.count(css("#surface.ready")) == 1)
+  }
 }
 
 const roped_off = "Roped off. Only the creek may build this near a stake."
