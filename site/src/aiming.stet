@@ -1,4 +1,5 @@
 // Turns the pointer and the keys into throws.
+import browser
 import ./game
 import ./picture/point { Point }
 import ./rules/grid { Cell, cell_at, column_of, columns, nearest_cell, row_of, rows }
@@ -20,6 +21,16 @@ var pointers_down = Set<Int>()
 // and then there's none until they've all come up.
 var held: Press? = none
 
+var button_clicked_at: F64? = none
+
+// A listener on the window hears all of the page, even a button that its own click removes.
+pub fn watch_page() {
+  window.on_click(event => {
+    button = event.target?.as<Element>()?.closest("button")
+    if button is not none { @button_clicked_at = window.performance.now() }
+  }, capture: true)
+}
+
 fn cell_under(event: PointerEvent) -> Cell? {
   (x, y) = (event.x / event.width, event.y / event.height)
   if not (0.0 <= x < 1.0 and 0.0 <= y < 1.0) { return none }
@@ -30,7 +41,8 @@ fn cell_under(event: PointerEvent) -> Cell? {
 pub fn press(event: PointerEvent) {
   if event.button != 0 or event.ctrl { return }
   @pointers_down.add(event.id)
-  @held = if @pointers_down.size == 1 {
+  is_second_click = game.is_soon_after(@button_clicked_at, event.time_stamp)
+  @held = if @pointers_down.size == 1 and not is_second_click {
     Press { pointer: event.id, at: event.time_stamp }
   } else {
     none

@@ -1,6 +1,6 @@
 import random
 import test_tabs { BrowserTab, becomes_true, css, wait }
-import ./helpers { aim, open_game, paint_at, paint_of, pixel_of, resume, text_of, throw }
+import ./helpers { aim, choose, open_game, paint_at, paint_of, pixel_of, resume, text_of, throw }
 import ./rules/plans { granting }
 
 with test_tabs
@@ -106,7 +106,7 @@ test "a touch spends a mudball exactly when it's made with one finger" {
   set_time_limit(5m)
   var rng = random.new(each(0..3)), left = 20
   tab = open_game()
-  tab.click("Fast-forward")
+  choose(tab, "Fast-forward")
   for _ in 0..12 {
     fingers = 1 + rng.below(4)
     touch_with(tab, fingers, edit rng)
@@ -133,8 +133,7 @@ test "a double click on either answer throws nothing, and a click a second later
   set_time_limit(2m)
   gap = each(80ms, 200ms)
   tab = open_game()
-  tab.click("Stem to Stern")
-  wait(1s)
+  choose(tab, "Stem to Stern")
   throw(tab, 30, 22)
   wait(4s)
   tab.click(css("#bend"))
@@ -200,7 +199,7 @@ const roped_off = "Roped off. Only the creek may build this near a stake."
 
 test "aiming inside a rope says why not, and a throw there costs nothing" {
   tab = open_game()
-  tab.click("The Long Tail")
+  choose(tab, "The Long Tail")
   for (column, row) in [(60, 17), (72, 22), (66, 23)] {
     aim(tab, column, row)
     expect text_of(tab, "#spot").contains(" deep. ") and tab.count(css(".rope-warning")) == 0
@@ -230,7 +229,7 @@ test "the keys are stopped by a rope too" {
 test "a finger inside a rope is told why not on the creek itself, and has time to read it" {
   tab = open_game()
   tab.resize(390, 800)
-  tab.click("The Long Tail")
+  choose(tab, "The Long Tail")
   box = tab.bounding_box(css("#surface"))
   tab.finger_down(css("#surface"), box.width * 17.5 / 44.0, box.height * 66.5 / 80.0)
   expect tab.bounding_box(css(".rope-warning")).overlaps(tab.bounding_box(css("#surface")))
@@ -243,7 +242,7 @@ test "a finger inside a rope is told why not on the creek itself, and has time t
 
 test "a rope's warning doesn't linger into free play" {
   tab = open_game()
-  tab.click("The Long Tail")
+  choose(tab, "The Long Tail")
   throw(tab, 66, 17)
   expect tab.count(css(".rope-warning")) == 1
   tab.click("Free play")

@@ -14,9 +14,6 @@ const ticks_a_second = 50.0
 const flight_seconds = 0.6
 const hurried_pace = 4.0
 
-// A press that comes this soon after the picture has changed was meant for what was there before.
-pub const reaction_ms = 500.0
-
 // A mudball in the air. Its progress runs from 0 to 1.
 pub data Flight { target: Cell, progress: F64 = 0.0 }
 
@@ -139,10 +136,15 @@ pub fn choose_wish(wish: Wish?) {
 pub fn toggle_hurry() { @is_hurried = not @is_hurried }
 pub fn toggle_speeds() { @shows_speeds = not @shows_speeds }
 
+// A press within half a second of a change was meant for what was there before.
+pub fn is_soon_after(changed_at: F64?, pressed_at: F64) -> Bool {
+  changed_at is some(change) and pressed_at < change + 500.0
+}
+
 // `pressed_at` is the time stamp of the press that began the throw.
 pub fn fling(target: Cell, pressed_at: F64) {
   take_up()
-  if @taken_up_at is some(change) and pressed_at < change + reaction_ms { return }
+  if is_soon_after(@taken_up_at, pressed_at) { return }
   if @is_ready and @season.can_throw(target) {
     @flight = Flight { target }
     @is_wish_new = false

@@ -2,7 +2,7 @@ import json
 import random
 import test_tabs { BrowserTab, becomes_true, css, wait }
 import ./helpers {
-  by_the_rules, in_pairs, open_game, paint_at, play_to_flood, return_to, text_of, throw,
+  by_the_rules, choose, in_pairs, open_game, paint_at, play_to_flood, return_to, text_of, throw,
 }
 import ./rules/grid { cell_at, column_of, row_of }
 import ./rules/plans { granting, play_on, stern_one_grain_under, throws_of }
@@ -17,7 +17,7 @@ fn wait_until_back(tab: BrowserTab) {
 
 test "a season that's under way outlasts a reload" {
   tab = open_game()
-  tab.click(css("#bend"))
+  choose(tab, css("#bend"))
   throw(tab, 30, 22)
   wait(4s)
   ledger = text_of(tab, "#ledger dd")
@@ -31,6 +31,7 @@ test "a season that's under way outlasts a reload" {
 data Sitting { tab: BrowserTab, season: Season }
 
 fn Sitting.lob(edit self, column: Int, row: Int) {
+  wait(500ms)
   throw(@tab, column, row)
   @season.throw(cell_at(column, row))
   while @season.phase is :flowing { @season.flow() }
@@ -112,7 +113,6 @@ test "two tabs that take turns play one season, even if one is left with a mudba
   sitting.start_on(:narrows)
   sitting.wish_for(:in_neck)
   for turn, column in [20, 25, 30] {
-    wait(1s)
     sitting.lob(column, 22)
     sitting.tab.hide()
     sitting.tab = tabs[(turn + 1) % 2]

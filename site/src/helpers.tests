@@ -20,6 +20,12 @@ pub fn return_to(tab: BrowserTab) {
   tab.show()
 }
 
+// Clicks a button, and waits until a press on the creek can't be the rest of a double click.
+pub fn choose(tab: BrowserTab, button: Str) {
+  tab.click(button)
+  wait(500ms)
+}
+
 // Where the middle of a cell is on a creek that runs from left to right.
 pub fn pixel_of(tab: BrowserTab, column: Int, row: Int) -> (F64, F64) {
   box = tab.bounding_box(css("#surface"))
@@ -67,7 +73,7 @@ pub fn text_of(tab: BrowserTab, selector: Str) -> Text { tab.texts(css(selector)
 
 // Throws all twenty mudballs, and returns as the flood begins.
 pub fn play_to_flood(tab: BrowserTab, plan: fn(Int) -> (Int, Int)) {
-  if tab.attribute("Fast-forward", "aria-pressed") == "false" { tab.click("Fast-forward") }
+  if tab.attribute("Fast-forward", "aria-pressed") == "false" { choose(tab, "Fast-forward") }
   for turn in 0..20 {
     (column, row) = plan(turn)
     throw(tab, column, row)
@@ -77,7 +83,7 @@ pub fn play_to_flood(tab: BrowserTab, plan: fn(Int) -> (Int, Int)) {
 
 // Returns on the morning after the last throw, or as the flood begins.
 pub fn throw_each(tab: BrowserTab, plan: Str) {
-  if tab.attribute("Fast-forward", "aria-pressed") == "false" { tab.click("Fast-forward") }
+  if tab.attribute("Fast-forward", "aria-pressed") == "false" { choose(tab, "Fast-forward") }
   for target in throws_of(plan) {
     throw(tab, column_of(target), row_of(target))
     wait(2s)

@@ -10,7 +10,7 @@ import ./scene/surface
 import ./timelapse
 
 pub view Scene() {
-  <div class="creek" class.has-wish={game.season.wish is not none}>
+  <div class="creek" class.has-wish={game.season.wish is not none} on.mount={aiming.watch_page()}>
     <canvas id="ground" aria-hidden="true" on.mount={await backdrop.keep_painted(element)}></canvas>
     <canvas
       id="surface"

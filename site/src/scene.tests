@@ -1,5 +1,5 @@
 import test_tabs { BrowserTab, TestColor, css, wait }
-import ./helpers { aim, color_of, open_game, paint_of, pixel_of, resume, text_of, throw }
+import ./helpers { aim, choose, color_of, open_game, paint_of, pixel_of, resume, text_of, throw }
 import ./rules/grid { Cell, cell_at, column_of, row_of }
 import ./rules/plans { door_silted_up, granting, played, tail_cut_off }
 import ./rules/wishes { Wish }
@@ -20,7 +20,7 @@ fn is_outlined(tab: BrowserTab, column: Int, row: Int) -> Bool {
 test "only the largest island is outlined" {
   set_time_limit(2m)
   tab = open_game()
-  tab.click("Fast-forward")
+  choose(tab, "Fast-forward")
   for (column, row) in [(15, 17), (55, 25), (55, 25)] {
     throw(tab, column, row)
     wait(2500ms)

@@ -1,5 +1,5 @@
 import test_tabs { BrowserTab, becomes_true, css, wait }
-import ./helpers { by_the_rules, in_pairs, open_game, paint_at, play_to_flood, text_of }
+import ./helpers { by_the_rules, choose, in_pairs, open_game, paint_at, play_to_flood, text_of }
 import ./rules/grid { cell_at }
 import ./rules/season { Snapshot }
 
@@ -60,7 +60,7 @@ test "a second season's time-lapse is its own, and plays each frame in order" wi
   tab = open_game()
   play_to_flood(tab, _ => (30, 22))
   wait(4s)
-  tab.click("Play again")
+  choose(tab, "Play again")
   play_to_flood(tab, in_pairs)
   while tab.count(css("#moment")) == 0 { wait(50ms) }
   for frame, day in days {

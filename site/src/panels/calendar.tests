@@ -1,5 +1,5 @@
 import test_tabs { css, wait }
-import ../helpers { open_game, text_of, throw }
+import ../helpers { choose, open_game, text_of, throw }
 
 test "the calendar counts off the days and the mudballs, and forecasts the rain" with test_tabs {
   tab = open_game()
@@ -14,7 +14,7 @@ test "the calendar counts off the days and the mudballs, and forecasts the rain"
 
 test "fast-forward shortens the day" with test_tabs {
   tab = open_game()
-  tab.click("Fast-forward")
+  choose(tab, "Fast-forward")
   throw(tab, 30, 22)
   wait(2s)
   expect text_of(tab, "#day") == "Day 2"

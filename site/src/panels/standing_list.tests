@@ -1,5 +1,5 @@
 import test_tabs { css, wait }
-import ../helpers { open_game, resume, text_of, throw }
+import ../helpers { choose, open_game, resume, text_of, throw }
 import ../rules/grid { cell_at }
 import ../rules/plans { below_neck_two_short, granting, played, tail_cut_off }
 
@@ -16,7 +16,7 @@ test "a wish's stakes are listed from day 1, and free play has no list" {
 
 test "two stakes are named upstream and downstream, and the list follows the ground each morning" {
   tab = open_game()
-  tab.click("Stem to Stern")
+  choose(tab, "Stem to Stern")
   for days in 0..=1 {
     if days == 1 { throw(tab, 14, 23) }
     wait(4s)

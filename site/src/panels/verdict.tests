@@ -1,7 +1,8 @@
 import math { pi, tau }
 import test_tabs { BrowserTab, TestColor, css, wait }
 import ../helpers {
-  by_the_rules, color_of, in_pairs, open_game, paint_at, play_to_flood, resume, text_of, throw,
+  by_the_rules, choose, color_of, in_pairs, open_game, paint_at, play_to_flood, resume, text_of,
+  throw,
 }
 import ../rules/grid { Cell, cell_count, column_of, row_of }
 import ../rules/plans {
@@ -118,7 +119,7 @@ test "an island that's too small gets no lodge, and the shortfall is shown" {
 test "with no island left, all that this reach's lodge needs is shown in mid-creek" {
   set_time_limit(5m)
   tab = open_game()
-  tab.click(css("#narrows"))
+  choose(tab, css("#narrows"))
   play_to_flood(tab, _ => (30, 22))
   wait(4s)
   tab.type("Time-lapse", "98")

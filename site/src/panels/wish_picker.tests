@@ -1,5 +1,5 @@
 import test_tabs { BrowserTab, becomes_true, css, wait }
-import ../helpers { has_stake, open_game, resume, text_of, throw, throw_each }
+import ../helpers { choose, has_stake, open_game, resume, text_of, throw, throw_each }
 import ../rules/plans { door_silted_up, granting, stern_one_grain_under, tail_cut_off }
 
 with test_tabs
@@ -31,7 +31,7 @@ fn is_asking(tab: BrowserTab) -> Bool { tab.is_visible("Give up this season?") }
 
 test "running water runs on under another wish, whose ropes then hold, and starting over keeps it" {
   tab = open_game()
-  tab.click("The Long Tail")
+  choose(tab, "The Long Tail")
   throw(tab, 30, 22)
   wait(1s)
   tab.click("The Long Tail")
@@ -45,7 +45,7 @@ test "running water runs on under another wish, whose ropes then hold, and start
   expect text_of(tab, "#day") == "Day 2" and text_of(tab, "#left") == "19 mudballs left"
 
   tab.click("Start over")
-  tab.click("Give it up")
+  choose(tab, "Give it up")
   expect chosen(tab) == "Stem to Stern" and text_of(tab, "#left") == "20 mudballs left"
   throw(tab, 30, 22)
   tab.click("Free play")
@@ -57,7 +57,7 @@ test "running water runs on under another wish, whose ropes then hold, and start
 test "a mudball that's in the air when the wish changes still lands, and its day runs" {
   set_time_limit(2m)
   tab = open_game()
-  tab.click("The Long Tail")
+  choose(tab, "The Long Tail")
   throw_each(tab, "17: 15 18")
   throw(tab, 17, 21)
   tab.click("Free play")
@@ -72,7 +72,7 @@ test "a season that has thrown inside a wish's rope is only given up for it afte
   set_time_limit(2m)
   tab = open_game()
   tab.click("The Long Tail")
-  tab.click("Free play")
+  choose(tab, "Free play")
   throw(tab, 61, 17)
 
   // The mudball is still in the air, or the day is running, or it's the next morning.
@@ -101,7 +101,7 @@ test "only a wish that's chosen in the morning is explained, and only until the 
   expect text_of(tab, "#advice").starts_with("I wish for one long island")
   tab.click("Free play")
   expect not is_explaining(tab)
-  tab.click("The Long Tail")
+  choose(tab, "The Long Tail")
   throw(tab, 66, 17)
   wait(3s)
   expect text_of(tab, "#advice").starts_with("I wish for an island that trails down")
@@ -167,7 +167,7 @@ test "free play carries on as a wish, which is granted, marked and played again"
   throw_each(tab, "17: 15 18 21 24 27; 30: 14 17")
   ledger = text_of(tab, "#ledger dd")
   expect not has_stake(tab, 66, 17)
-  tab.click("The Long Tail")
+  choose(tab, "The Long Tail")
   expect not is_asking(tab) and text_of(tab, "#ledger dd") == ledger
   expect calendar_of(tab) == "Day 8 | 13 mudballs left | 99 of 240 sq ft"
   expect text_of(tab, "#standing li") == "Stake: 65 grains under water" and is_explaining(tab)
@@ -190,7 +190,7 @@ test "a wish that's taken on the last morning is the only one that's judged, or 
     == "Upstream stake: 25 grains under water | Downstream stake: 4 grains under water"
   wait(250ms)
   expect has_stake(tab, 8, 23) and has_stake(tab, 68, 19)
-  tab.click("The Long Tail")
+  choose(tab, "The Long Tail")
   expect text_of(tab, "#standing li") == "Stake: on the island"
 
   throw_each(tab, "56: 25")
@@ -206,7 +206,7 @@ test "a wish that's taken on the last morning is the only one that's judged, or 
 test "a season that has changed its wish twice comes back with the last" {
   set_time_limit(5m)
   tab = open_game()
-  tab.click("The Long Tail")
+  choose(tab, "The Long Tail")
   throw_each(tab, "16: 18 21 24 27; 27: 18 21 24 27; 38: 17 20")
   tab.click("Free play")
   tab.click("Stem to Stern")
@@ -245,7 +245,7 @@ test "after the verdict, a wish starts a new season, and the old one doesn't ear
 
 test "another stretch still asks first, and keeping on leaves the season as it was" {
   tab = open_game()
-  tab.click("Stem to Stern")
+  choose(tab, "Stem to Stern")
   throw_each(tab, "30: 22")
   tab.hover(css("#bend"))
   before = tab.screen()
