@@ -84,6 +84,31 @@ test "a pinch spends no mudball" {
   expect text_of(tab, "#left") == "20 mudballs left"
 }
 
+test "a second finger above the creek or beside it calls the throw off, in any order" {
+  set_time_limit(2m)
+  tab = open_game()
+  tab.resize(390, 800)
+  creek = tab.bounding_box(css("#surface"))
+  on_water = (css("#surface"), creek.width * 22.5 / 44.0, creek.height * 30.5 / 80.0)
+  beside = (css("main"), creek.x + creek.width + 20.0, creek.y + 100.0)
+  for elsewhere in [(css("#goal"), 20.0, 8.0), beside] {
+    for places in [[on_water, elsewhere], [elsewhere, on_water]] {
+      for lifts in [[1, 2], [2, 1]] {
+        for index, place in places {
+          tab.finger_down(place.0, place.1, place.2, finger: index + 1)
+        }
+
+        for finger in lifts { tab.finger_up(finger: finger) }
+        expect text_of(tab, "#left") == "20 mudballs left"
+      }
+    }
+  }
+
+  tab.finger_down(on_water.0, on_water.1, on_water.2)
+  tab.finger_up()
+  expect text_of(tab, "#left") == "19 mudballs left"
+}
+
 // Puts this many fingers on the water, and moves and lifts them in any order. One of them is always
 // down until the end.
 fn touch_with(tab: BrowserTab, fingers: Int, edit rng: random.Rng) {
