@@ -109,8 +109,10 @@ test "a second finger above the creek or beside it calls the throw off, in any o
   expect text_of(tab, "#left") == "19 mudballs left"
 }
 
-// Puts this many fingers on the water, and moves and lifts them in any order. One of them is always
-// down until the end.
+const off_the_creek: List<Text> = ["h1", "#goal", "#advice", "#bend", "button:disabled", "html"]
+
+// Puts down this many fingers, and moves and lifts them in any order. One of them is always down
+// until the end. A lone one lands on the water, and any of several may land elsewhere.
 fn touch_with(tab: BrowserTab, fingers: Int, edit rng: random.Rng) {
   var down = List<Int>(), landed = 0
   while landed < fingers or not down.is_empty() {
@@ -118,7 +120,12 @@ fn touch_with(tab: BrowserTab, fingers: Int, edit rng: random.Rng) {
     if landed < fingers and (down.size < 2 or rng.below(2) == 0) {
       landed += 1
       down.push(landed)
-      tab.finger_down(css("#surface"), x, y, finger: landed)
+      place = css(off_the_creek[rng.below(off_the_creek.size)])
+      if fingers > 1 and rng.below(2) == 0 and tab.count(place) == 1 {
+        tab.finger_down(place, 8.0, 8.0, finger: landed)
+      } else {
+        tab.finger_down(css("#surface"), x, y, finger: landed)
+      }
     } else if rng.below(3) == 0 {
       tab.finger_move(css("#surface"), x, y, finger: down[rng.below(down.size)])
     } else {
@@ -127,7 +134,7 @@ fn touch_with(tab: BrowserTab, fingers: Int, edit rng: random.Rng) {
   }
 }
 
-test "a touch spends a mudball exactly when it's made with one finger" {
+test "a touch spends a mudball exactly when it's made with one finger, wherever others land" {
   set_time_limit(5m)
   var rng = random.new(each(0..3)), left = 20
   tab = open_game()
