@@ -15,9 +15,9 @@ one has only been tried in Chromium.
 
 ## Playing
 
-- **Throw** by clicking the water, or slide a finger to aim and let go. A second finger calls the
-  throw off. By keys, Tab to the creek, aim with the arrows (Shift goes faster) and press Enter or
-  Space.
+- **Throw** by clicking the water, or slide a finger to aim and let go. A second finger anywhere on
+  the page calls the throw off, whichever lands or lifts first. By keys, Tab to the creek, aim with the
+  arrows (Shift goes faster) and press Enter or Space.
 - **A double click or double tap on a button throws nothing.** The creek ignores a press that begins
   within half a second of a click on any button, however long it's held. A later press counts, so a
   double click that's slower than that can still throw.

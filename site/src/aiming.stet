@@ -15,19 +15,28 @@ pub live warns_of_rope = @has_ropes and (@is_at_rope or keep_warning.running)
 
 data Press { pointer: Int, at: F64 }
 
+// The pointers that were pressed on the creek, and are still down.
 var pointers_down = Set<Int>()
 
-// This one throws when it's let go, so a finger can slide to aim. A second finger makes it a pinch,
-// and then there's none until they've all come up.
+// This one throws when it's let go, so a finger can slide to aim. A second finger anywhere on the
+// page makes it a pinch, and then there's none until they've all come up.
 var held: Press? = none
+
+// Whether the latest finger landed while another was down.
+var is_second_finger = false
 
 var button_clicked_at: F64? = none
 
-// A listener on the window hears all of the page, even a button that its own click removes.
+// These hear all of the page, and do so ahead of the creek's own handlers.
 pub fn watch_page() {
   window.on_click(event => {
     button = event.target?.as<Element>()?.closest("button")
     if button is not none { @button_clicked_at = window.performance.now() }
+  }, capture: true)
+
+  window.on_pointerdown(event => {
+    @is_second_finger = not event.is_primary
+    if @held is not none { call_off() }
   }, capture: true)
 }
 
@@ -41,11 +50,9 @@ fn cell_under(event: PointerEvent) -> Cell? {
 pub fn press(event: PointerEvent) {
   if event.button != 0 or event.ctrl { return }
   @pointers_down.add(event.id)
-  is_second_click = game.is_soon_after(@button_clicked_at, event.time_stamp)
-  @held = if @pointers_down.size == 1 and not is_second_click {
-    Press { pointer: event.id, at: event.time_stamp }
-  } else {
-    none
+  is_alone = @pointers_down.size == 1 and not @is_second_finger
+  if is_alone and not game.is_soon_after(@button_clicked_at, event.time_stamp) {
+    @held = Press { pointer: event.id, at: event.time_stamp }
   }
 
   move(event)
@@ -75,6 +82,10 @@ action keep_warning() {
 
 pub fn cancel(event: PointerEvent) {
   _ = @pointers_down.swap_remove(event.id)
+  call_off()
+}
+
+fn call_off() {
   @held = none
   @target = none
 }
