@@ -24,6 +24,9 @@ async function until(what, condition) {
 const waitFor = (tab, selector) =>
   until(selector, () => tab.run(wanted => document.querySelector(wanted) !== null, selector))
 
+const click = (tab, label) =>
+  tab.run(text => [...document.querySelectorAll("button")].find(button => button.innerText.includes(text)).click(), label)
+
 // Opens a season as if it had been saved after this many days.
 async function resume(tab, days) {
   await tab.send("Page.navigate", { url: `${tab.address}licenses.txt` })
@@ -69,4 +72,16 @@ await withTab(flags, async tab => {
 
   await resume(tab, 7)
   await expectToComeBack(tab, "the morning of day 8")
+  await click(tab, "Show the current")
+  await click(tab, "The Long Tail")
+  await expectToComeBack(tab, "the current, a stake and its rope")
+
+  await resume(tab, 20)
+  await tab.run(() => {
+    const slider = document.querySelector("input[type=range]")
+    slider.value = 40
+    slider.dispatchEvent(new Event("input", { bubbles: true }))
+  })
+
+  await expectToComeBack(tab, "a time-lapse that's paused")
 })
