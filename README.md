@@ -10,6 +10,7 @@ one has only been tried in Chromium.
 
     stet run --watch    # serves it, and prints the address
     stet test           # needs Node 22.15 or later, and Chromium
+    stet test --scripts # also runs test/, which resets Chromium's graphics
     stet prove
     stet release        # writes the site to site/dist
 
@@ -146,6 +147,7 @@ Nothing is proved about how fast the water runs in each cell. These things are o
 - That the buttons carry a season on in the morning, with a mudball in the air, while the water runs, in
   the flood and while it's being brought back, and that only its last wish is marked, or drawn in any
   frame of the time-lapse. A season that has ended can't be judged again by way of a reload.
+- That the picture comes back, pixel for pixel, when the browser resets its graphics.
 - All that the page does and shows, including that it keeps the water running. Tests throw by pointer,
   finger and keys, and read back the figures, the chart and pixels of the canvas. They play seasons
   that end with room to spare, exactly enough, one square foot short, far short and with no island.

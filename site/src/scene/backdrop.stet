@@ -1,4 +1,4 @@
-// The lower canvas, which has the ground and is only painted when that changes.
+// The lower canvas, which has the ground and is only painted when that changes or is wiped.
 import browser
 import ../game
 import ../picture/ground { Ground, paint_land, paint_water }
@@ -24,6 +24,9 @@ task notice_changes {
 
 pub fn keep_painted(canvas: HTMLCanvasElement) {
   pen = canvas.get_context("2d") else return
+
+  // When the browser resets its graphics, the canvas comes back blank.
+  canvas.on_contextrestored(_ => @is_stale = true)
   loop {
     _ = await Window.next_frame()
     if screen.fit(pen) or @is_stale { paint_ground(pen) }
