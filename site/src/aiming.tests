@@ -248,6 +248,17 @@ test "aiming inside a rope says why not, and a throw there costs nothing" {
   expect text_of(tab, "#left") == "19 mudballs left" and tab.count(css(".rope-warning")) == 0
 }
 
+test "the muskrat gives the rope's rule as it's kept: it's the throw that may not be inside" {
+  tab = open_game()
+  choose(tab, "The Long Tail")
+  expect tab.has_text(css("#advice"), "No mudball may be thrown inside the rope")
+  expect not tab.has_text(css("#advice"), "may land")
+  throw(tab, 61, 17)
+  expect text_of(tab, "#left") == "20 mudballs left"
+  throw(tab, 60, 17)
+  expect text_of(tab, "#left") == "19 mudballs left"
+}
+
 test "the keys are stopped by a rope too" {
   tab = open_game()
   tab.click("Stem to Stern")
