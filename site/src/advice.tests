@@ -45,6 +45,14 @@ test "on day 1 the muskrat explains the wish, and then goes back to its tips" {
   expect not advice_for(season).starts_with("I wish for")
 }
 
+test "every wish forbids a throw inside its ropes, and says nothing of where the mud lands" {
+  wish = Wish.all[each(0..6)]
+  advice = advice_for(Season(wish.reach, wish: wish))
+  ropes = if wish.stakes.size == 1 { "rope" } else { "ropes" }
+  expect advice.contains("No mudball may be thrown inside the {ropes},")
+  expect not advice.contains("mud ") and not advice.contains(" land")
+}
+
 test "a new wish is explained ahead of any other advice, and free play needs no explaining" {
   throws: List<(Int, Int)> = [(44, 15), (44, 13), (44, 13), (44, 6), (44, 9), (44, 9)]
   var season = after(throws[..each(1..=6)])
