@@ -64,8 +64,8 @@ the island to a marked spot. Places are (column, row), from 0 at the upstream en
 - **A season is judged by the wish that it has when the flood ends.** Only that wish can be granted and
   marked, and the time-lapse draws it from the first frame.
 - **Each stake is roped off.** A throw within five columns and five rows of it is refused and costs
-  nothing, so no mudball drops a grain within three. Aiming there says why. A buoy has no rope. None
-  of them affects the water.
+  nothing. One that's just outside spreads mud inside the rope, but drops no grain within three. Aiming
+  inside says why not. A buoy has no rope. None of them affects the water.
 - **A stake is met** when its cell is part of the island that counts, **and a buoy** when its cell is
   under water at the morning's level. Each flies a pennant while it's met, and a list above the creek
   says how it stands. While the water runs, the list keeps pace with the island's area. The time-lapse

@@ -101,12 +101,12 @@ table farewell(outcome: Outcome, wish: WishOutcome?, runs_off: Bool) -> Str {
 }
 
 table explanation_of(wish: Wish) -> Str {
-  :long_tail      => "I wish for an island that trails down to the stake. No mud may land inside its rope, so build upstream and let the sand drift in."
-  :stem_to_stern  => "I wish for one long island, from stake to stake. No mud may land inside the ropes, but sand gathers ahead of a lump as well as behind it."
-  :against_stream => "I wish for an island that reaches up to the stake. No mud may land inside its rope, but sand gathers ahead of a lump as well as behind it."
-  :front_door     => "I wish for an island at the stake, with the buoy afloat by my front door. No mud may land inside the rope, so let the sand drift in."
-  :below_neck     => "I wish for an island at the stake below the narrows, with the buoy still afloat. No mud may land inside the rope, so let the sand drift in."
-  :in_neck        => "I wish for an island at the stake, where the creek is fiercest. No mud may land inside its rope, so shelter it from upstream."
+  :long_tail      => "I wish for an island that trails down to the stake. No mudball may be thrown inside the rope, so build upstream and let the sand drift in."
+  :stem_to_stern  => "I wish for one long island, from stake to stake. No mudball may be thrown inside the ropes, but sand gathers ahead of a lump as well as behind it."
+  :against_stream => "I wish for an island that reaches up to the stake. No mudball may be thrown inside the rope, but sand gathers ahead of a lump as well as behind it."
+  :front_door     => "I wish for an island at the stake, with the buoy afloat by my front door. No mudball may be thrown inside the rope, so let the sand drift in."
+  :below_neck     => "I wish for an island at the stake below the narrows, with the buoy still afloat. No mudball may be thrown inside the rope, so let the sand drift in."
+  :in_neck        => "I wish for an island at the stake, where the creek is fiercest. No mudball may be thrown inside the rope, so shelter it from upstream."
 }
 
 table tip_on(day: Int) -> Str {
