@@ -103,6 +103,25 @@ test "a yes to a question about an older season gives up nothing" {
   expect_morning(tab, day_4)
 }
 
+test "a button on an old page acts on the kept season, even if that's on another stretch" {
+  set_time_limit(2m)
+  (button, chosen) = each(
+    ("Start over", "Heron Bend | The Front Door"),
+    ("The Long Tail", "Cattail Pool | The Long Tail"),
+    (css("#pool"), "Cattail Pool | Free play"),
+  )
+
+  tab = open_game()
+  throw(tab, 30, 22)
+  saved = Diary { reach: :bend, wish: :front_door, throws: [cell_at(20, 22)] }
+  tab.store(:local, "mudballs.latest_season", json.encode(saved), is_heard: false)
+  tab.click(button)
+  expect is_asking(tab) and not tab.has_text(css("dialog"), "rope")
+  tab.click("Give it up")
+  expect text_of(tab, ".reaches [aria-pressed=true] strong, .wishes [aria-pressed=true]") == chosen
+  expect text_of(tab, "#left") == "20 mudballs left"
+}
+
 test "a throw that was aimed at the old picture costs nothing, even if the new one is there first" {
   set_time_limit(2m)
   tab = open_game()
