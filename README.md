@@ -14,6 +14,13 @@ one has only been tried in Chromium.
     stet prove
     stet release        # writes the site to site/dist
 
+## Open question
+
+- **Should a page whose flood is still running count as behind, once another page has judged that
+  season?** Today it doesn't, since both have the same throws and wish. So a player who opens a second
+  tab during the flood gets its verdict there, and can still change the wish in the first and be judged
+  again. The alternative is to save that a season has ended, along with its throws.
+
 ## Playing
 
 - **Throw** by clicking the water, or slide a finger to aim and let go. A second finger anywhere on
@@ -35,7 +42,8 @@ one has only been tried in Chromium.
   Until then it saves and marks nothing. A question about the old season is withdrawn. A throw that was
   aimed at the old picture is ignored and costs nothing, and so is one begun in the next half second.
 - **A page that can't save** says so, and plays on with its own season until it's closed or reloaded.
-  It saves that season at the next throw that finds room, unless another page has saved meanwhile.
+  It saves that season at the next throw that finds room, unless another page has saved meanwhile. Then
+  the other's season stays the kept one.
 
 ## Wishes
 
@@ -125,11 +133,11 @@ the last rule says so.
 - **The meter's margin and the shortfall's oval are worked out right,** from the areas that they're
   given. The oval is true to a thousandth of a square foot.
 - **A season under way is never given up unless the player is asked first.** Only part of this is
-  proved. The page's step for starting a new season waits for a yes if the season is under way. Nothing
-  is saved unless the step for taking up the kept season has run first, or marked unless the page has
-  first found that it isn't behind. It's only tested that the page knows when a season is under way and
-  when it's behind, that it takes up the right season, that it looks again after a question, and that
-  no button replaces a season in some other way.
+  proved. The page's step for starting a new season waits for a yes if the season is under way. No
+  season is saved unless the step for taking up the kept one has run first, and nothing is marked unless
+  the page has first found that it isn't behind. It's only tested that the page knows when a season is
+  under way and when it's behind, that it takes up the right season, that it looks again after a
+  question, and that no button replaces a season in some other way.
 
 Nothing is proved about how fast the water runs in each cell. These things are only tested:
 
@@ -147,6 +155,8 @@ Nothing is proved about how fast the water runs in each cell. These things are o
 - That the buttons carry a season on in the morning, with a mudball in the air, while the water runs, in
   the flood and while it's being brought back, and that only its last wish is marked, or drawn in any
   frame of the time-lapse. A season that has ended can't be judged again by way of a reload.
+- That a mudball is spent only by a click, a key or a lone finger that was aimed at the creek, and not
+  by a button's double click, a touch with a second finger anywhere, or a throw at an old picture.
 - That the picture comes back, pixel for pixel, when the browser resets its graphics.
 - All that the page does and shows, including that it keeps the water running. Tests throw by pointer,
   finger and keys, and read back the figures, the chart and pixels of the canvas. They play seasons
@@ -178,7 +188,7 @@ Where the brief is silent, these are the rules:
 
 ## The code
 
-All of it is in site/src.
+All of it is in site/src, apart from the one test in test/ that needs a browser of its own.
 
 | Where | What |
 |-|-|
