@@ -14,13 +14,6 @@ one has only been tried in Chromium.
     stet prove
     stet release        # writes the site to site/dist
 
-## Open question
-
-- **Should a page whose flood is still running count as behind, once another page has judged that
-  season?** Today it doesn't, since both have the same throws and wish. So a player who opens a second
-  tab during the flood gets its verdict there, and can still change the wish in the first and be judged
-  again. The alternative is to save that a season has ended, along with its throws.
-
 ## Playing
 
 - **Throw** by clicking the water, or slide a finger to aim and let go. A second finger anywhere on
@@ -35,12 +28,12 @@ one has only been tried in Chromium.
   shows what a lodge needs.
 - There are three stretches of creek, where a lodge needs 240, 280 and 300 square feet.
 - The browser keeps your best island on each, and your season until you start another. Leave during
-  a day or the flood, and you come back to the end of it. A browser that's killed may lose the latest
-  throws.
+  a day or the flood, and you come back to the end of it.
 - **The browser keeps one season, for all its tabs.** A page that has fallen behind takes it up, with
   its stretch and wish, when you return to that page, and always before it acts on a throw or a button.
   Until then it saves and marks nothing. A question about the old season is withdrawn. A throw that was
   aimed at the old picture is ignored and costs nothing, and so is one begun in the next half second.
+  A page with the same throws and wish isn't behind, even if another page has judged that season.
 - **A page that can't save** says so, and plays on with its own season until it's closed or reloaded.
   It saves that season at the next throw that finds room, unless another page has saved meanwhile. Then
   the other's season stays the kept one.
@@ -185,6 +178,16 @@ Where the brief is silent, these are the rules:
   that has been washed away doesn't come back.
 - It rains on days 4, 9, 13 and 17. The rules have no luck in them, so the same throws make the same
   island.
+
+## Known faults
+
+- With three lodges, the Mink Narrows button runs off a narrow phone.
+- The button on the notice of a failed save has no visible label.
+- A second tab that's opened during the flood judges the season, and the first can still change its
+  wish and be judged again.
+- A saved throw that's refused when it's played again is dropped without a word.
+- Two floods that end at the same instant can lose a star or a best island.
+- A browser that's killed may lose the latest throws.
 
 ## The code
 
