@@ -1,3 +1,5 @@
+import test_tabs { becomes_true, css }
+import ./helpers { open_game, text_of, throw_each }
 import ./rules/grid { cell_at }
 import ./rules/plans { door_silted_up, granting, play_on, throws_of }
 import ./rules/reaches { Reach }
@@ -77,4 +79,28 @@ test "only an island that's all in the picture is said to have water on every si
   expect farewell_in_free_play(:bend, door_silted_up).contains("water on every side")
   expect farewell_in_free_play(:pool, granting(:stem_to_stern))
     == "Dry feet at last, on an island that runs right out of sight. Thank you!"
+}
+
+test "the muskrat says when a mudball has gone under" with test_tabs {
+  set_time_limit(2m)
+  tab = open_game()
+  throw_each(tab, "17: 15 18 21 24")
+  expect text_of(tab, "#day, #area") == "Day 5 | 56 of 240 sq ft"
+  expect text_of(tab, "#advice")
+    == "That one went under. Throw another on top, or try slower, shallower water."
+}
+
+test "the muskrat warns of the flood, and the last stretch leads on to no other" with test_tabs {
+  set_time_limit(5m)
+  tab = open_game()
+  tab.click(css("#narrows"))
+  throw_each(tab, "9: 13 16 19 22 25; 16: 13 16 19 22 25; 23: 13 16 19 22 25; 30: 14 17 20 23")
+  expect text_of(tab, "#day, #area") == "Day 20 | 367 of 300 sq ft"
+  expect text_of(tab, "#advice") == "This is the last mudball, and then comes the flood."
+  throw_each(tab, "30: 26")
+  expect text_of(tab, "#day") == "The flood"
+  expect text_of(tab, "#advice") == "Here comes the flood! Only what's dry after it will count."
+  expect becomes_true(5s, () => tab.count(css("#verdict")) == 1)
+  expect text_of(tab, "#verdict h2, #area") == "The muskrat has a home! | 335 of 300 sq ft"
+  expect text_of(tab, ".verdict button") == "Play again"
 }

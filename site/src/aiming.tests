@@ -1,7 +1,9 @@
 import random
 import test_tabs { BrowserTab, becomes_true, css, wait }
 import ./helpers { aim, choose, open_game, paint_at, paint_of, pixel_of, resume, text_of, throw }
-import ./rules/plans { granting }
+import ./rules/grid { cell_at }
+import ./rules/plans { granting, play_on }
+import ./rules/season { Season }
 
 with test_tabs
 
@@ -61,6 +63,52 @@ test "the keys aim and throw, and a held key throws once" {
   expect text_of(tab, "#left") == "19 mudballs left"
 }
 
+// The ledger would differ if the mudball had landed a cell away.
+fn expect_first_throw_at(tab: BrowserTab, column: Int, row: Int, area: Int) {
+  var season = Season(:pool)
+  play_on(edit season, [cell_at(column, row)])
+  wait(4s)
+  expect text_of(tab, "#day, #left, #area") == "Day 2 | 19 mudballs left | {area} of 240 sq ft"
+  expect tab.texts(css("#ledger dd"))[4] == season.creek.silt.bed.sum().with_commas()
+}
+
+fn tab_to_the_creek(tab: BrowserTab) {
+  for _ in 0..10 {
+    if not tab.is_focused(css("#surface")) { tab.press("tab") }
+  }
+
+  expect tab.is_focused(css("#surface"))
+}
+
+test "Space throws as Enter does, and neither does with Ctrl" {
+  tab = open_game()
+  tab_to_the_creek(tab)
+  for key in ["space", "ctrl+enter", "ctrl+space"] { tab.press(key) }
+  expect text_of(tab, "#left") == "20 mudballs left"
+  tab.press("space")
+  expect_first_throw_at(tab, 20, 22, 4)
+  expect paint_at(tab, 20, 22) == :mud
+}
+
+test "on a phone the arrows move the sight as the creek is shown, running downward" {
+  tab = open_game()
+  tab.resize(390, 800)
+  wait(500ms)
+  tab_to_the_creek(tab)
+  for key in ["enter", "shift+down", "shift+down", "left", "enter"] { tab.press(key) }
+  expect_first_throw_at(tab, 30, 21, 6)
+}
+
+test "a key throws within half a second of a click on a button" {
+  tab = open_game()
+  tab_to_the_creek(tab)
+  tab.press("enter")
+  tab.click("Show the current")
+  wait(100ms)
+  tab.press_in(css("#surface"), "enter")
+  expect text_of(tab, "#left") == "19 mudballs left"
+}
+
 test "on a phone the creek runs downward, and a finger slides to aim" {
   tab = open_game()
   tab.resize(390, 800)
@@ -82,6 +130,20 @@ test "a pinch spends no mudball" {
   tab.finger_up(finger: 2)
   tab.finger_up()
   expect text_of(tab, "#left") == "20 mudballs left"
+}
+
+test "a mouse and a finger that are both on the creek throw nothing, whichever lands first" {
+  tab = open_game()
+  aim(tab, 30, 22)
+  is_mouse_first = each(true, false)
+  if is_mouse_first { tab.pointer_down() }
+  tab.finger_down(css("#surface"), 300.0, 250.0)
+  if not is_mouse_first { tab.pointer_down() }
+  tab.finger_up()
+  tab.pointer_up()
+  expect text_of(tab, "#left") == "20 mudballs left"
+  throw(tab, 30, 22)
+  expect text_of(tab, "#left") == "19 mudballs left"
 }
 
 test "a second finger above the creek or beside it calls the throw off, in any order" {

@@ -163,6 +163,35 @@ test "a page that couldn't save drops neither its own throws nor another page's"
   expect saved is not none and tab.stored(:local, "mudballs.latest_season") == saved
 }
 
+test "a reload loses the throws that couldn't be saved, and no others" {
+  set_time_limit(5m)
+  tab = open_game()
+  throw_each(tab, "17: 15 18")
+  tab.set_storage_full(true)
+  throw_each(tab, "17: 21")
+  expect_morning(tab, day_4)
+  tab.reload()
+  expect_morning(tab, "Day 3 | 18 mudballs left | 18 of 240 sq ft")
+}
+
+test "a saved throw that's refused when it's played again is dropped, and the rest are kept" {
+  set_time_limit(2m)
+  tab = open_game()
+  save_unheard(tab, "17: 15 0 18")
+  tab.reload()
+  expect_morning(tab, "Day 3 | 18 mudballs left | 18 of 240 sq ft")
+}
+
+// Players' browsers hold this text, so it's spelled out here and not built from the code's names.
+test "a season is saved under the key and in the words that it always has been" {
+  tab = open_game()
+  tab.click(css("#bend"))
+  tab.click("The Front Door")
+  throw_each(tab, "20: 22")
+  expect tab.stored(:local, "mudballs.latest_season")
+    == `{"reach":"bend","wish":"front_door","throws":[1780]}`
+}
+
 test "a page saves its whole season once there's room, or after the saved one is lost" {
   set_time_limit(5m)
   tab = open_game()
