@@ -1,26 +1,19 @@
-// The season that's being played, and the clock that moves it along.
+// The season that's being played.
 import browser
 import widgets/dialog
 import ./advice { thrown_inside_rope }
 import ./diary { Diary }
-import ./records
 import ./rules/grid { Cell }
 import ./rules/reaches { Reach }
 import ./rules/season { Season, mudballs }
 import ./rules/wishes { Wish }
 import ./sounds
 
-const ticks_a_second = 50.0
-const flight_seconds = 0.6
-const hurried_pace = 4.0
-
 // A mudball in the air. Its progress runs from 0 to 1.
 pub data Flight { target: Cell, progress: F64 = 0.0 }
 
 pub var season = Season(diary.known.reach, wish: diary.known.wish)
 pub var flight: Flight? = none
-pub var is_hurried = false
-pub var shows_speeds = false
 
 // Whether the wish was changed this morning, with no throw since.
 pub var is_wish_new = false
@@ -30,9 +23,6 @@ var backlog = diary.known.throws
 
 // When this page last took up another's season, on the clock that events are stamped by.
 var taken_up_at: F64? = none
-
-// The fraction of a tick that the last frame left over.
-var ticks_due = 0.0
 
 pub live outcome = @season.outcome()
 pub live wish_outcome = @season.wish_outcome()
@@ -133,9 +123,6 @@ pub fn choose_wish(wish: Wish?) {
   }
 }
 
-pub fn toggle_hurry() { @is_hurried = not @is_hurried }
-pub fn toggle_speeds() { @shows_speeds = not @shows_speeds }
-
 // A press within half a second of a change was meant for what was there before.
 pub fn is_soon_after(changed_at: F64?, pressed_at: F64) -> Bool {
   changed_at is some(change) and pressed_at < change + 500.0
@@ -153,61 +140,21 @@ pub fn fling(target: Cell, pressed_at: F64) {
   }
 }
 
-// Returns the seconds since the frame before. A hidden tab gets no frames, so the gap is limited.
-pub fn next_frame(edit last_frame: F64) -> F64 {
-  now = await Window.next_frame()
-  min(now - replace(edit last_frame, now), 250.0) / 1000.0
-}
-
-// A whole season takes seconds to work out, so it's done a day to a frame, with the page in view.
-task catch_up {
-  run while @is_catching_up
-
-  while @is_catching_up {
-    _ = await Window.next_frame()
-    @season.throw(@backlog.remove(0))
-    while @season.phase is :flowing { @season.flow() }
-  }
-}
-
-task keep_time {
-  run while @flight is not none or @season.phase is :flowing
-
-  var last_frame = await Window.next_frame()
-  loop {
-    seconds = await next_frame(edit last_frame)
-    if @flight is some(flight) { fly(flight, seconds) } else { flow(seconds) }
-  }
-}
-
-fn fly(ball: Flight, seconds: F64) {
-  progress = ball.progress + seconds / flight_seconds
+// Moves the mudball this share of its whole flight, and lands it at the end.
+pub fn fly(share: F64) {
+  ball = @flight else panic("no mudball is in the air")
+  progress = ball.progress + share
   if progress < 1.0 {
     @flight = Flight { ..ball, progress }
   } else {
     @season.throw(ball.target)
-    sounds.plop()
     @flight = none
   }
 }
 
-fn flow(seconds: F64) {
-  @ticks_due += seconds * ticks_a_second * if @is_hurried { hurried_pace } else { 1.0 }
-  while @ticks_due >= 1.0 {
-    @ticks_due -= 1.0
-    @season.flow()
-  }
+pub fn flow() { @season.flow() }
 
-  if @season.phase is :over {
-    sounds.finale(if @season.wish is none { @outcome is some(:built(_)) } else { @is_granted })
-  }
-}
-
-// A season that was left during the flood ends as the page catches up.
-task note_record {
-  run while @season.phase is :over
-
-  if diary.is_behind() { return }
-  records.note(@season.creek.reach, @season.island.size)
-  if @is_granted and @season.wish is some(wish) { records.note_granted(wish) }
+pub fn replay_a_day() {
+  @season.throw(@backlog.remove(0))
+  while @season.phase is :flowing { @season.flow() }
 }

@@ -2,6 +2,8 @@
 // granted, kept in this browser.
 import json { Json }
 import storage
+import ./diary
+import ./game
 import ./rules/reaches { Reach }
 import ./rules/wishes { Wish }
 
@@ -26,4 +28,13 @@ pub fn was_granted(wish: Wish) -> Bool { @grants.value.wishes.has(wish) }
 
 pub fn note_granted(wish: Wish) {
   @grants.change(it => if not it.wishes.has(wish) { it.wishes.push(wish) })
+}
+
+// A season that was left during the flood ends as the page catches up.
+task note_ending {
+  run while game.season.phase is :over
+
+  if diary.is_behind() { return }
+  note(game.season.creek.reach, game.season.island.size)
+  if game.is_granted and game.season.wish is some(wish) { note_granted(wish) }
 }

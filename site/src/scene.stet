@@ -60,7 +60,7 @@ view Legend() {
         <span class="needed">"What a lodge needs"</span>
       }
     </p>
-  } else if game.shows_speeds {
+  } else if backdrop.shows_speeds {
     <p class="legend" class.upstream={is_upstream}>
       <span class="fast">"Fast water lifts silt"</span>
       <span class="slow">"Slow water drops it"</span>

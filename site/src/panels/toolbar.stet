@@ -2,15 +2,17 @@
 import icons { Icon }
 import ../advice { describe_spot, rope_warning }
 import ../aiming
+import ../clock
 import ../game
+import ../scene/backdrop
 import ../sounds
 
 pub view Toolbar() {
   <div class="row">
-    <button aria-pressed={game.shows_speeds} on.click={game.toggle_speeds()}>
+    <button aria-pressed={backdrop.shows_speeds} on.click={backdrop.toggle_speeds()}>
       <Icon name={icons.gauge}/>"Show the current"
     </button>
-    <button aria-pressed={game.is_hurried} on.click={game.toggle_hurry()}>
+    <button aria-pressed={clock.is_hurried} on.click={clock.toggle_hurry()}>
       <Icon name={icons.fast_forward}/>"Fast-forward"
     </button>
     <button disabled={not game.is_under_way} on.click={game.start_over()}>

@@ -10,6 +10,9 @@ import ../picture/water { paint_silt }
 import ../rules/season { Snapshot }
 import ../timelapse
 
+// Whether the water is tinted by its speed.
+pub var shows_speeds = false
+
 var is_stale = true
 pub var is_upright = false
 
@@ -17,10 +20,12 @@ pub var is_upright = false
 live moment = (game.season.creek.reach, game.season.phase, game.season.day, game.season.tick)
 
 task notice_changes {
-  restart on @moment, game.shows_speeds, timelapse.frame
+  restart on @moment, @shows_speeds, timelapse.frame
 
   @is_stale = true
 }
+
+pub fn toggle_speeds() { @shows_speeds = not @shows_speeds }
 
 pub fn keep_painted(canvas: HTMLCanvasElement) {
   pen = canvas.get_context("2d") else return
@@ -69,7 +74,7 @@ fn paint_today(pen: Pen) {
 
   paint_water(pen, ground)
   paint_silt(pen, creek)
-  if game.shows_speeds { paint_speeds(pen, creek) }
+  if @shows_speeds { paint_speeds(pen, creek) }
   paint_land(pen, ground)
   if game.season.phase is :aiming { outline_island(pen, ground.bed, game.season.island) }
   paint_plants(pen, ground)

@@ -1,6 +1,7 @@
 // The upper canvas, which has all that moves and is painted on every frame.
 import browser
 import ../aiming
+import ../clock { next_frame }
 import ../game
 import ../picture/markers { paint_marker, paint_rope }
 import ../picture/mudball
@@ -20,7 +21,7 @@ pub fn animate(canvas: HTMLCanvasElement) {
   var clock = 0.0, since_splash = mudball.splash_seconds
   var last_frame = await Window.next_frame()
   loop {
-    seconds = await game.next_frame(edit last_frame)
+    seconds = await next_frame(edit last_frame)
     since_splash = if game.flight is none { since_splash + seconds } else { 0.0 }
     actor.act(seconds)
     if game.season.phase is :flowing or not Window.matches_media("(prefers-reduced-motion)") {
