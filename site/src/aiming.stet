@@ -1,6 +1,7 @@
 // Turns the pointer and the keys into throws.
 import browser
 import ./game
+import ./half_second
 import ./picture/point { Point }
 import ./rules/grid { Cell, cell_at, column_of, columns, nearest_cell, row_of, rows }
 import ./rules/wishes { is_roped_off }
@@ -25,15 +26,9 @@ var held: Press? = none
 // Whether the latest finger landed while another was down.
 var is_second_finger = false
 
-var button_clicked_at: F64? = none
-
 // These hear all of the page, and do so ahead of the creek's own handlers.
 pub fn watch_page() {
-  window.on_click(event => {
-    button = event.target?.as<Element>()?.closest("button")
-    if button is not none { @button_clicked_at = window.performance.now() }
-  }, capture: true)
-
+  half_second.watch_buttons()
   window.on_pointerdown(event => {
     @is_second_finger = not event.is_primary
     if @held is not none { call_off() }
@@ -51,7 +46,7 @@ pub fn press(event: PointerEvent) {
   if event.button != 0 or event.ctrl { return }
   @pointers_down.add(event.id)
   is_alone = @pointers_down.size == 1 and not @is_second_finger
-  if is_alone and not game.is_soon_after(@button_clicked_at, event.time_stamp) {
+  if is_alone and not half_second.is_rest_of_double_click(event.time_stamp) {
     @held = Press { pointer: event.id, at: event.time_stamp }
   }
 

@@ -1,8 +1,8 @@
 // The season that's being played.
-import browser
 import widgets/dialog
 import ./advice { thrown_inside_rope }
 import ./diary { Diary }
+import ./half_second
 import ./rules/grid { Cell }
 import ./rules/reaches { Reach }
 import ./rules/season { Season, mudballs }
@@ -20,9 +20,6 @@ pub var is_wish_new = false
 
 // The throws of a saved season that have yet to be played again.
 var backlog = diary.known.throws
-
-// When this page last took up another's season, on the clock that events are stamped by.
-var taken_up_at: F64? = none
 
 pub live outcome = @season.outcome()
 pub live wish_outcome = @season.wish_outcome()
@@ -52,7 +49,7 @@ fn take_up() -> ignorable Bool {
   if not diary.is_behind() { return false }
   ask_to_start.stop()
   show(diary.read_back())
-  @taken_up_at = window.performance.now()
+  half_second.note_take_up()
   true
 }
 
@@ -123,15 +120,10 @@ pub fn choose_wish(wish: Wish?) {
   }
 }
 
-// A press within half a second of a change was meant for what was there before.
-pub fn is_soon_after(changed_at: F64?, pressed_at: F64) -> Bool {
-  changed_at is some(change) and pressed_at < change + 500.0
-}
-
 // `pressed_at` is the time stamp of the press that began the throw.
 pub fn fling(target: Cell, pressed_at: F64) {
   take_up()
-  if is_soon_after(@taken_up_at, pressed_at) { return }
+  if half_second.was_aimed_at_old_season(pressed_at) { return }
   if @is_ready and @season.can_throw(target) {
     @flight = Flight { target }
     @is_wish_new = false
