@@ -2,6 +2,7 @@
 import browser
 import ./game
 import ./half_second
+import ./moves
 import ./picture/point { Point }
 import ./rules/grid { Cell, cell_at, column_of, columns, nearest_cell, row_of, rows }
 import ./rules/wishes { is_roped_off }
@@ -65,7 +66,7 @@ pub fn release(event: PointerEvent) {
   @held = none
   cell = cell_under(event) else return
   if is_roped_off(game.season.wish, cell) { keep_warning() } else { keep_warning.stop() }
-  game.fling(cell, began.at)
+  moves.make(:throw(cell, began.at))
 }
 
 // A finger's sight goes when it's lifted, so a tap would leave no time to read why it was refused.
@@ -109,5 +110,5 @@ fn nudge(right: Int, down: Int, is_upright: Bool) {
 
 // With no target showing, the first press only brings one up.
 fn throw_at_target(pressed_at: F64) {
-  if @target is some(cell) { game.fling(cell, pressed_at) } else { @target = first_target }
+  if @target is some(cell) { moves.make(:throw(cell, pressed_at)) } else { @target = first_target }
 }

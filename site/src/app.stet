@@ -3,6 +3,8 @@ import widgets/tooltips
 import ./advice { advice_for }
 import ./diary
 import ./game
+import ./moves
+import ./other_pages
 import ./panels/calendar { Calendar }
 import ./panels/island_meter { IslandMeter }
 import ./panels/ledger { Ledger }
@@ -16,10 +18,11 @@ import ./records
 import ./scene { Scene }
 
 // A season under way is never given up unless the player is asked first.
-claim before game.start(_, _) { dialog.confirm returned true or not game.is_under_way }
+claim before moves.start(_, _) { dialog.confirm returned true or not game.is_under_way }
+claim never uses game.replace_season except [moves.start, other_pages.take_up]
 
 // A page that has fallen behind saves and marks nothing.
-claim before diary.write(_) { game.take_up called }
+claim before diary.write(_) { other_pages.take_up called }
 claim before records.note(_, _) { diary.is_behind returned false }
 claim before records.note_granted(_) { diary.is_behind returned false }
 

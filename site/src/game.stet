@@ -1,16 +1,15 @@
-// The season that's being played.
-import widgets/dialog
-import ./advice { thrown_inside_rope }
+// The season that this page is playing, with the throws that have yet to land in it. The player
+// changes it through moves.stet, and clock.stet runs it.
 import ./diary { Diary }
-import ./half_second
 import ./rules/grid { Cell }
-import ./rules/reaches { Reach }
 import ./rules/season { Season, mudballs }
-import ./rules/wishes { Wish }
-import ./sounds
+import ./rules/wishes { Wish, is_offered }
 
 // A mudball in the air. Its progress runs from 0 to 1.
 pub data Flight { target: Cell, progress: F64 = 0.0 }
+
+// What can keep a season from carrying on under another wish.
+pub type Obstacle = ended | other_reach | rope
 
 pub var season = Season(diary.known.reach, wish: diary.known.wish)
 pub var flight: Flight? = none
@@ -30,106 +29,43 @@ pub live is_ready = @season.phase is :aiming and @flight is none and not @is_cat
 
 live yet_to_land = if @flight is some(ball) { @backlog + [ball.target] } else { @backlog }
 pub live mudballs_left = @season.mudballs_left() - @yet_to_land.size
+
+// A season is under way from its first throw until its verdict shows.
 pub live is_under_way = @mudballs_left < mudballs and @outcome is none
 
-fn save() {
-  throws = @season.throws + @yet_to_land
-  diary.write(Diary { reach: @season.creek.reach, wish: @season.wish, throws })
+// One that's being brought back with every mudball thrown will stop only at its verdict. So it has
+// ended, though it's under way until that shows.
+live has_ended = @outcome is not none or (@is_catching_up and @mudballs_left == 0)
+
+pub fn as_diary() -> Diary {
+  Diary { reach: @season.creek.reach, wish: @season.wish, throws: @season.throws + @yet_to_land }
 }
 
-fn show(saved: Diary) {
+// The season begins on day 1, and any throws that it has are then played again.
+pub fn replace_season(saved: Diary) {
   @season = Season(saved.reach, wish: saved.wish)
   @flight = none
   @backlog = saved.throws
   @is_wish_new = false
 }
 
-// Takes up the kept season if this page has fallen behind it, and returns whether it had.
-fn take_up() -> ignorable Bool {
-  if not diary.is_behind() { return false }
-  ask_to_start.stop()
-  show(diary.read_back())
-  half_second.note_take_up()
+pub fn obstacle_to(wish: Wish?) -> Obstacle? {
+  if @has_ended { return :ended }
+  if not is_offered(wish, @season.creek.reach) { return :other_reach }
+  if @season.can_change_wish(wish, yet_to_land: @yet_to_land) { none } else { :rope }
+}
+
+pub fn change_wish(wish: Wish?) {
+  @season.change_wish(wish)
+  @is_wish_new = @season.phase is :aiming and @flight is none
+}
+
+// Puts a mudball in the air, and returns false if the throw is refused.
+pub fn launch(target: Cell) -> Bool {
+  if not @is_ready or not @season.can_throw(target) { return false }
+  @flight = Flight { target }
+  @is_wish_new = false
   true
-}
-
-// A page that's only in sight stays behind, or it would judge a season whose flood is still running
-// in another window.
-task take_up_on_return {
-  loop {
-    await Window.wait_for(["focus", "pageshow", "visibilitychange", "click"])
-    if Window.is_visible() { take_up() }
-  }
-}
-
-fn start(reach: Reach, wish: Wish?) {
-  show(Diary { reach, wish })
-  save()
-}
-
-action ask_to_start(reach: Reach, wish: Wish?, why: Text = "") {
-  skip if running
-
-  if @is_under_way {
-    is_sure = await dialog.confirm(
-      "Give up this season?",
-      detail: "{why} The mud that you've thrown will be lost.".trim(),
-      accept: "Give it up",
-      decline: "Keep playing",
-    )
-
-    // Another page may have played on while the question was open.
-    if take_up() or not is_sure { return }
-  }
-
-  start(reach, wish)
-}
-
-pub fn start_over() {
-  take_up()
-  ask_to_start(@season.creek.reach, @season.wish)
-}
-
-pub fn choose_reach(reach: Reach) {
-  take_up()
-  if reach != @season.creek.reach { ask_to_start(reach, none) }
-}
-
-pub fn move_on(reach: Reach, wish: Wish?) {
-  take_up()
-  ask_to_start(reach, wish)
-}
-
-pub fn choose_wish(wish: Wish?) {
-  take_up()
-  if wish == @season.wish { return }
-
-  // The season that has just been taken up may be on another stretch than the button's.
-  reach = wish?.reach else @season.creek.reach
-
-  // A saved season with every mudball thrown comes back past its flood, and keeps its verdict.
-  has_ended = @outcome is not none or (@is_catching_up and @mudballs_left == 0)
-  if has_ended or reach != @season.creek.reach {
-    ask_to_start(reach, wish)
-  } else if @season.can_change_wish(wish, yet_to_land: @yet_to_land) {
-    @season.change_wish(wish)
-    @is_wish_new = @season.phase is :aiming and @flight is none
-    save()
-  } else {
-    ask_to_start(reach, wish, why: thrown_inside_rope)
-  }
-}
-
-// `pressed_at` is the time stamp of the press that began the throw.
-pub fn fling(target: Cell, pressed_at: F64) {
-  take_up()
-  if half_second.was_aimed_at_old_season(pressed_at) { return }
-  if @is_ready and @season.can_throw(target) {
-    @flight = Flight { target }
-    @is_wish_new = false
-    save()
-    sounds.whoosh()
-  }
 }
 
 // Moves the mudball this share of its whole flight, and lands it at the end.

@@ -6,6 +6,7 @@ import ./helpers {
 }
 import ./rules/grid { cell_at, column_of, row_of }
 import ./rules/plans { granting, play_on, stern_one_grain_under, throws_of }
+import ./rules/reaches { Reach }
 
 with test_tabs
 

@@ -1,6 +1,7 @@
 // Chooses which stretch of the creek to play.
 import icons { Icon }
 import ../game
+import ../moves
 import ../records
 import ../rules/reaches { Reach }
 
@@ -11,7 +12,7 @@ pub view ReachPicker() {
       <button
         id={reach.name}
         aria-pressed={reach == game.season.creek.reach}
-        on.click={game.choose_reach(reach)}
+        on.click={moves.make(:choose_reach(reach))}
       >
         <strong>
           {reach.title}

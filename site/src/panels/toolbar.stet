@@ -4,6 +4,7 @@ import ../advice { describe_spot, rope_warning }
 import ../aiming
 import ../clock
 import ../game
+import ../moves
 import ../scene/backdrop
 import ../sounds
 
@@ -15,7 +16,7 @@ pub view Toolbar() {
     <button aria-pressed={clock.is_hurried} on.click={clock.toggle_hurry()}>
       <Icon name={icons.fast_forward}/>"Fast-forward"
     </button>
-    <button disabled={not game.is_under_way} on.click={game.start_over()}>
+    <button disabled={not game.is_under_way} on.click={moves.make(:start_over)}>
       <Icon name={icons.rotate_ccw}/>"Start over"
     </button>
     <button

@@ -2,6 +2,7 @@
 import icons { Icon }
 import ../advice { describe_reasons }
 import ../game
+import ../moves
 import ../rules/lodge { Outcome }
 import ../rules/reaches { Reach }
 import ../rules/wishes { Wish }
@@ -21,15 +22,17 @@ pub view Verdict(outcome: Outcome) {
         <p id="reasons">{describe_reasons(reasons, chosen)}</p>
       }
     </div>
-    <button class="end" on.click={game.start_over()}>"Play again"</button>
+    <button class="end" on.click={moves.make(:start_over)}>"Play again"</button>
     if wish is some(chosen) {
       if game.is_granted and Wish.all.get(Int(chosen) + 1) is some(next) {
-        <button class="primary" on.click={game.move_on(next.reach, next)}>
+        <button class="primary" on.click={moves.make(:move_on(next.reach, next))}>
           "Next wish: {next.title}"
         </button>
       }
     } else if outcome is :built(_) and Reach.all.get(Int(reach) + 1) is some(next) {
-      <button class="primary" on.click={game.move_on(next, none)}>"On to {next.title}"</button>
+      <button class="primary" on.click={moves.make(:move_on(next, none))}>
+        "On to {next.title}"
+      </button>
     }
   </div>
 }

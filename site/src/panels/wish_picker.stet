@@ -1,6 +1,7 @@
 // Chooses between free play and this stretch's wishes.
 import icons { Icon }
 import ../game
+import ../moves
 import ../records
 import ../rules/wishes { Wish }
 
@@ -20,7 +21,7 @@ view Choice(wish: Wish?) {
   <button
     id={wish?.name else "free_play"}
     aria-pressed={wish == game.season.wish}
-    on.click={game.choose_wish(wish)}
+    on.click={moves.make(:choose_wish(wish))}
   >
     {wish?.title else "Free play"}
     if wish is some(offered) and records.was_granted(offered) {
