@@ -1,4 +1,5 @@
-// Turns the pointer and the keys into throws.
+// Turns the pointer and the keys into throws. This decides whether a press was a throw at all, and
+// at which cell. Whether the season takes it is up to moves.stet.
 import browser
 import ./game
 import ./half_second
@@ -6,6 +7,7 @@ import ./moves
 import ./picture/point { Point }
 import ./rules/grid { Cell, cell_at, column_of, columns, nearest_cell, row_of, rows }
 import ./rules/wishes { is_roped_off }
+import ./touch { Press, Touch }
 
 pub const first_target = cell_at(20, rows / 2)
 
@@ -15,25 +17,24 @@ pub live is_at_rope = @target is some(cell) and is_roped_off(game.season.wish, c
 live has_ropes = game.season.wish is not none and game.outcome is none
 pub live warns_of_rope = @has_ropes and (@is_at_rope or keep_warning.running)
 
-data Press { pointer: Int, at: F64 }
+var touch = Touch()
 
-// The pointers that were pressed on the creek, and are still down.
-var pointers_down = Set<Int>()
-
-// This one throws when it's let go, so a finger can slide to aim. A second finger anywhere on the
-// page makes it a pinch, and then there's none until they've all come up.
-var held: Press? = none
-
-// Whether the latest finger landed while another was down.
-var is_second_finger = false
-
-// These hear all of the page, and do so ahead of the creek's own handlers.
+// A second pointer calls the throw off. The browser has no one way to tell of it, so it takes
+// three:
+//
+// - If it lands after the one on the creek, it may be anywhere, so this listens to the whole page.
+// - If it's a finger that was down first, maybe off the creek, `follows_a_finger` knows.
+// - If it was down first and is of another kind, as a mouse is to a finger, the browser calls both
+//   primary. `Touch.land` counts those that are on the creek.
+//
+// These listeners run ahead of the creek's own handlers, so a press doesn't call itself off.
 pub fn watch_page() {
   half_second.watch_buttons()
-  window.on_pointerdown(event => {
-    @is_second_finger = not event.is_primary
-    if @held is not none { call_off() }
-  }, capture: true)
+  window.on_pointerdown(_ => if @touch.is_held() { call_off() }, capture: true)
+}
+
+fn follows_a_finger(event: PointerEvent) -> Bool {
+  browser.event_of(event.handle)?.as<browser.PointerEvent>() is some(own) and not own.is_primary
 }
 
 fn cell_under(event: PointerEvent) -> Cell? {
@@ -45,25 +46,17 @@ fn cell_under(event: PointerEvent) -> Cell? {
 
 pub fn press(event: PointerEvent) {
   if event.button != 0 or event.ctrl { return }
-  @pointers_down.add(event.id)
-  is_alone = @pointers_down.size == 1 and not @is_second_finger
-  if is_alone and not half_second.is_rest_of_double_click(event.time_stamp) {
-    @held = Press { pointer: event.id, at: event.time_stamp }
-  }
-
+  @touch.land(Press { pointer: event.id, at: event.time_stamp })
+  if follows_a_finger(event) or half_second.is_rest_of_double_click(event.time_stamp) { call_off() }
   move(event)
 }
 
 pub fn move(event: PointerEvent) {
-  is_pinching = @held is none and not @pointers_down.is_empty()
-  @target = if is_pinching { none } else { cell_under(event) }
+  @target = if @touch.is_called_off() { none } else { cell_under(event) }
 }
 
 pub fn release(event: PointerEvent) {
-  _ = @pointers_down.swap_remove(event.id)
-  began = @held else return
-  if began.pointer != event.id { return }
-  @held = none
+  began = @touch.lift(event.id) else return
   cell = cell_under(event) else return
   if is_roped_off(game.season.wish, cell) { keep_warning() } else { keep_warning.stop() }
   moves.make(:throw(cell, began.at))
@@ -77,12 +70,12 @@ action keep_warning() {
 }
 
 pub fn cancel(event: PointerEvent) {
-  _ = @pointers_down.swap_remove(event.id)
+  _ = @touch.lift(event.id)
   call_off()
 }
 
 fn call_off() {
-  @held = none
+  @touch.call_off()
   @target = none
 }
 
