@@ -1,6 +1,7 @@
 // Turns the pointer and the keys into throws. This decides whether a press was a throw at all, and
 // at which cell. Whether the season takes it is up to moves.stet.
 import browser
+import page
 import ./game
 import ./half_second
 import ./moves
@@ -37,10 +38,17 @@ fn follows_a_finger(event: PointerEvent) -> Bool {
   browser.event_of(event.handle)?.as<browser.PointerEvent>() is some(own) and not own.is_primary
 }
 
+// Turns the screen's directions into the creek's, for the pointer and the keys alike. The creek
+// runs down the screen when it's upright.
+fn along_and_across<T: Copy>(right: T, down: T) -> (T, T) {
+  creek = page.rect("#surface") else panic("the creek is always on the page")
+  if creek.height > creek.width { (down, right) } else { (right, down) }
+}
+
 fn cell_under(event: PointerEvent) -> Cell? {
   (x, y) = (event.x / event.width, event.y / event.height)
   if not (0.0 <= x < 1.0 and 0.0 <= y < 1.0) { return none }
-  (along, across) = if event.height > event.width { (y, x) } else { (x, y) }
+  (along, across) = along_and_across(x, y)
   Point { x: along * F64(columns), y: across * F64(rows) }.cell()
 }
 
@@ -79,14 +87,14 @@ fn call_off() {
   @target = none
 }
 
-pub fn press_key(event: KeyEvent, is_upright: Bool) {
+pub fn press_key(event: KeyEvent) {
   if event.alt or event.ctrl or event.meta { return }
   stride = if event.shift { 5 } else { 1 }
   match event.key {
-    "ArrowLeft" => nudge(-stride, 0, is_upright)
-    "ArrowRight" => nudge(stride, 0, is_upright)
-    "ArrowUp" => nudge(0, -stride, is_upright)
-    "ArrowDown" => nudge(0, stride, is_upright)
+    "ArrowLeft" => nudge(-stride, 0)
+    "ArrowRight" => nudge(stride, 0)
+    "ArrowUp" => nudge(0, -stride)
+    "ArrowDown" => nudge(0, stride)
     // A key that's held down would spend every mudball.
     "Enter" | " " => if not event.repeat { throw_at_target(event.time_stamp) }
     else => return
@@ -95,9 +103,9 @@ pub fn press_key(event: KeyEvent, is_upright: Bool) {
   event.prevent_default()
 }
 
-fn nudge(right: Int, down: Int, is_upright: Bool) {
+fn nudge(right: Int, down: Int) {
   from = @target else first_target
-  (along, across) = if is_upright { (down, right) } else { (right, down) }
+  (along, across) = along_and_across(right, down)
   @target = nearest_cell(column_of(from) + along, row_of(from) + across)
 }
 

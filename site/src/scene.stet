@@ -25,7 +25,7 @@ pub view Scene() {
       on.pointerup={aiming.release(event)}
       on.pointercancel={aiming.cancel(event)}
       on.pointerleave={aiming.cancel(event)}
-      on.keydown={aiming.press_key(event, backdrop.is_upright)}
+      on.keydown={aiming.press_key(event)}
     ></canvas>
     if game.is_catching_up {
       <p class="invitation">"Bringing back your season…"</p>

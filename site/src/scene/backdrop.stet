@@ -14,7 +14,6 @@ import ../timelapse
 pub var shows_speeds = false
 
 var is_stale = true
-pub var is_upright = false
 
 // Comparing this is much cheaper than comparing the ground itself.
 live moment = (game.season.creek.reach, game.season.phase, game.season.day, game.season.tick)
@@ -36,7 +35,6 @@ pub fn keep_painted(canvas: HTMLCanvasElement) {
     _ = await Window.next_frame()
     if screen.fit(pen) or @is_stale { paint_ground(pen) }
     @is_stale = false
-    @is_upright = screen.is_upright(pen)
   }
 }
 
