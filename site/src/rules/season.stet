@@ -1,4 +1,8 @@
 // A season is twenty days, each begun by a mudball, and then the flood.
+//
+// The claims and spec functions here write out their numbers on purpose, such as 5 for a rope, 30
+// ticks between snapshots and 120 in a fair day. If they used the code's names, a slip in one would
+// change the rule and its proof together. wish_proofs.stet has the claims that compare two seasons.
 import ./creek { Creek, Stage, grass_line, has_landed_at, mudball_grains }
 import ./grid { Cell, cell_count, waterline }
 import ./islands { largest_island }

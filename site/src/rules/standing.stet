@@ -22,6 +22,7 @@ fn buoy_at(cell: Cell, ground: Grains) -> Marker {
   Marker { cell, standing: if ground < waterline { :afloat } else { :aground } }
 }
 
+// This writes 120 for the waterline on purpose, so that a slip in that constant fails the proof.
 spec fn is_true_of(marker: Marker, bed: [Grains], island: [Cell]) -> Bool {
   require bed.size == cell_count
 

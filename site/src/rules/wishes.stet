@@ -18,6 +18,8 @@ pub table Wish   | title: Str           | reach: Reach | stakes: List<Cell>     
 // Free play, which is no wish, is offered on every reach.
 pub fn is_offered(wish: Wish?, reach: Reach) -> Bool { (wish?.reach else reach) == reach }
 
+// This and the claim below write 80 for the columns and 5 for a rope on purpose. They share nothing
+// with the code, so a slip in its constants, or in `column_of`, fails the proof.
 pub spec fn is_near_a_stake(wish: Wish?, cell: Int, distance: Int) -> Bool {
   wish is some(chosen) and any stake in chosen.stakes {
     (cell % 80 - stake % 80).abs() <= distance and (cell / 80 - stake / 80).abs() <= distance
