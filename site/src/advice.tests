@@ -2,7 +2,7 @@ import test_tabs { becomes_true, css }
 import ./helpers { open_game, text_of, throw_each }
 import ./rules/grid { cell_at }
 import ./rules/plans { door_silted_up, granting, play_on, throws_of }
-import ./rules/reaches { Reach }
+import ./rules/stretches { Stretch }
 
 fn after(throws: [(Int, Int)]) -> Season {
   var season = Season(:pool)
@@ -38,7 +38,7 @@ test "a jetty turns the channel into the island, and the advice notices the loss
 
 test "on day 1 the muskrat explains the wish, and then goes back to its tips" {
   wish = Wish.all[each(0..6)]
-  var season = Season(wish.reach, wish: wish)
+  var season = Season(wish.stretch, wish: wish)
   advice = advice_for(season)
   expect advice.starts_with("I wish for") and advice.contains("stake") and advice.contains("rope")
   expect advice.contains("buoy") == (wish.buoy is not none)
@@ -49,7 +49,7 @@ test "on day 1 the muskrat explains the wish, and then goes back to its tips" {
 
 test "every wish forbids a throw inside its ropes, and says nothing of where the mud lands" {
   wish = Wish.all[each(0..6)]
-  advice = advice_for(Season(wish.reach, wish: wish))
+  advice = advice_for(Season(wish.stretch, wish: wish))
   ropes = if wish.stakes.size == 1 { "rope" } else { "ropes" }
   expect advice.contains("No mudball may be thrown inside the {ropes},")
   expect not advice.contains("mud ") and not advice.contains(" land")
@@ -68,8 +68,8 @@ test "a new wish is explained ahead of any other advice, and free play needs no 
 expect runs_off_the_picture([cell_at(0, 22)]) and runs_off_the_picture([cell_at(79, 22)])
 expect not runs_off_the_picture([cell_at(1, 22), cell_at(78, 22)])
 
-fn farewell_in_free_play(reach: Reach, plan: Str) -> Text {
-  var season = Season(reach)
+fn farewell_in_free_play(stretch: Stretch, plan: Str) -> Text {
+  var season = Season(stretch)
   play_on(edit season, throws_of(plan))
   advice_for(season)
 }

@@ -9,8 +9,8 @@ import ./panels/calendar { Calendar }
 import ./panels/island_meter { IslandMeter }
 import ./panels/ledger { Ledger }
 import ./panels/player { Player }
-import ./panels/reach_picker { ReachPicker }
 import ./panels/standing_list { StandingList }
+import ./panels/stretch_picker { StretchPicker }
 import ./panels/toolbar { Toolbar }
 import ./panels/verdict { Verdict }
 import ./panels/wish_picker { WishPicker }
@@ -33,7 +33,7 @@ view Page() {
         <h1>"Mudballs in the Creek"</h1>
         <p>"A muskrat needs an island. You have twenty throws, and the current does the rest."</p>
       </hgroup>
-      <ReachPicker/>
+      <StretchPicker/>
     </header>
     <WishPicker/>
     <div class="play">

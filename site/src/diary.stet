@@ -3,14 +3,15 @@
 import json { Json }
 import storage
 import ./rules/grid { Cell }
-import ./rules/reaches { Reach }
 import ./rules/season { mudballs }
+import ./rules/stretches { Stretch }
 import ./rules/wishes { Wish, is_offered }
 
-pub data Diary { reach: Reach = :pool, wish: Wish? = none, throws: List<Cell> = [] }
-  where throws.size <= mudballs and is_offered(wish, reach)
+pub data Diary { stretch: Stretch = :pool, wish: Wish? = none, throws: List<Cell> = [] }
+  where throws.size <= mudballs and is_offered(wish, stretch)
 
-Diary is Json
+// Seasons that players have saved call the stretch a "reach".
+Diary is Json { stretch as "reach" }
 
 // Every page in the browser shares this one.
 live stored = storage.slot("mudballs.latest_season", Diary {})

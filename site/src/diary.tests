@@ -113,12 +113,13 @@ test "a button on an old page acts on the kept season, even if that's on another
 
   tab = open_game()
   throw(tab, 30, 22)
-  saved = Diary { reach: :bend, wish: :front_door, throws: [cell_at(20, 22)] }
+  saved = Diary { stretch: :bend, wish: :front_door, throws: [cell_at(20, 22)] }
   tab.store(:local, "mudballs.latest_season", json.encode(saved), is_heard: false)
   tab.click(button)
   expect is_asking(tab) and not tab.has_text(css("dialog"), "rope")
   tab.click("Give it up")
-  expect text_of(tab, ".reaches [aria-pressed=true] strong, .wishes [aria-pressed=true]") == chosen
+  expect text_of(tab, ".stretches [aria-pressed=true] strong, .wishes [aria-pressed=true]")
+    == chosen
   expect text_of(tab, "#left") == "20 mudballs left"
 }
 
@@ -228,19 +229,19 @@ fn Visit.act(self, edit kept: Diary, edit rng: random.Rng) {
   match rng.below(8) {
     0 => @tab.reload()
     1 => {
-      reach = Reach.all[rng.below(3)]
-      @tab.click(css("#{reach.name}"))
-      if reach != kept.reach { answer(@tab, edit kept, Diary { reach }, edit rng) }
+      stretch = Stretch.all[rng.below(3)]
+      @tab.click(css("#{stretch.name}"))
+      if stretch != kept.stretch { answer(@tab, edit kept, Diary { stretch }, edit rng) }
     }
     2 if not @seen.throws.is_empty() => {
       @tab.click("Start over")
-      answer(@tab, edit kept, Diary { reach: kept.reach, wish: kept.wish }, edit rng)
+      answer(@tab, edit kept, Diary { stretch: kept.stretch, wish: kept.wish }, edit rng)
     }
     3 | 4 => {
-      wish = Wish.all.filter(wish => wish.reach == @seen.reach)[rng.below(2)]
+      wish = Wish.all.filter(wish => wish.stretch == @seen.stretch)[rng.below(2)]
       @tab.click(wish.title)
-      fresh = Diary { reach: wish.reach, wish }
-      if wish.reach == kept.reach {
+      fresh = Diary { stretch: wish.stretch, wish }
+      if wish.stretch == kept.stretch {
         kept = Diary { ..fresh, throws: kept.throws }
       } else {
         answer(@tab, edit kept, fresh, edit rng)
@@ -279,7 +280,7 @@ test "whatever is done in whichever page, they play one season, and lose no thro
     saved = tab.stored(:local, "mudballs.latest_season") else json.encode(Diary {})
     expect json.decode<Diary>(saved) == kept and not is_asking(tab)
     expect text_of(tab, "#left") == "{20 - kept.throws.size} mudballs left"
-    expect text_of(tab, ".reaches [aria-pressed=true] strong") == kept.reach.title
+    expect text_of(tab, ".stretches [aria-pressed=true] strong") == kept.stretch.title
     expect text_of(tab, ".wishes [aria-pressed=true]") == (kept.wish?.title else "Free play")
   }
 }

@@ -9,9 +9,9 @@ import ./rules/wishes { Wish, is_offered }
 pub data Flight { target: Cell, progress: F64 = 0.0 }
 
 // What can keep a season from carrying on under another wish.
-pub type Obstacle = ended | other_reach | rope
+pub type Obstacle = ended | other_stretch | rope
 
-pub var season = Season(diary.known.reach, wish: diary.known.wish)
+pub var season = Season(diary.known.stretch, wish: diary.known.wish)
 pub var flight: Flight? = none
 
 // Whether the wish was changed this morning, with no throw since.
@@ -38,12 +38,16 @@ pub live is_under_way = @mudballs_left < mudballs and @outcome is none
 live has_ended = @outcome is not none or (@is_catching_up and @mudballs_left == 0)
 
 pub fn as_diary() -> Diary {
-  Diary { reach: @season.creek.reach, wish: @season.wish, throws: @season.throws + @yet_to_land }
+  Diary {
+    stretch: @season.creek.stretch,
+    wish: @season.wish,
+    throws: @season.throws + @yet_to_land,
+  }
 }
 
 // The season begins on day 1, and any throws that it has are then played again.
 pub fn replace_season(saved: Diary) {
-  @season = Season(saved.reach, wish: saved.wish)
+  @season = Season(saved.stretch, wish: saved.wish)
   @flight = none
   @backlog = saved.throws
   @is_wish_new = false
@@ -51,7 +55,7 @@ pub fn replace_season(saved: Diary) {
 
 pub fn obstacle_to(wish: Wish?) -> Obstacle? {
   if @has_ended { return :ended }
-  if not is_offered(wish, @season.creek.reach) { return :other_reach }
+  if not is_offered(wish, @season.creek.stretch) { return :other_stretch }
   if @season.can_change_wish(wish, yet_to_land: @yet_to_land) { none } else { :rope }
 }
 

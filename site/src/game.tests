@@ -6,7 +6,7 @@ import ./helpers {
 }
 import ./rules/grid { cell_at, column_of, row_of }
 import ./rules/plans { granting, play_on, stern_one_grain_under, throws_of }
-import ./rules/reaches { Reach }
+import ./rules/stretches { Stretch }
 
 with test_tabs
 
@@ -38,15 +38,15 @@ fn Sitting.lob(edit self, column: Int, row: Int) {
   while @season.phase is :flowing { @season.flow() }
 }
 
-fn Sitting.start_on(edit self, reach: Reach) {
-  if reach != @season.creek.reach {
-    @tab.click(css("#{reach.name}"))
+fn Sitting.start_on(edit self, stretch: Stretch) {
+  if stretch != @season.creek.stretch {
+    @tab.click(css("#{stretch.name}"))
   } else if not @season.throws.is_empty() {
     @tab.click("Start over")
   }
 
   if not @season.throws.is_empty() { @tab.click("Give it up") }
-  @season = Season(reach)
+  @season = Season(stretch)
 }
 
 fn Sitting.wish_for(edit self, wish: Wish) {
@@ -58,7 +58,7 @@ fn Sitting.wish_for(edit self, wish: Wish) {
 fn Sitting.expect_shown(self) {
   wait_until_back(@tab)
   silt = @season.creek.silt
-  expect text_of(@tab, ".reaches [aria-pressed=true] strong") == @season.creek.reach.title
+  expect text_of(@tab, ".stretches [aria-pressed=true] strong") == @season.creek.stretch.title
   expect text_of(@tab, ".wishes [aria-pressed=true]") == (@season.wish?.title else "Free play")
   expect text_of(@tab, "#day") == "Day {@season.throws.size + 1}"
   expect @tab.texts(css("#ledger dd"))[4..7]
@@ -71,7 +71,7 @@ test "whatever was played, and whenever the player left, they come back to that 
   var sitting = Sitting { tab: open_game(), season: Season(:pool) }
   for _ in 0..8 {
     if rng.below(4) == 0 {
-      sitting.start_on(Reach.all[rng.below(3)])
+      sitting.start_on(Stretch.all[rng.below(3)])
     } else {
       sitting.lob(rng.below(80), 6 + rng.below(32))
     }

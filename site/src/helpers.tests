@@ -106,7 +106,7 @@ pub fn by_the_rules(plan: fn(Int) -> (Int, Int)) -> Season {
 
 // Opens a season as if it had been saved after this many days, which is quicker than playing it.
 pub fn resume(tab: BrowserTab, wish: Wish, plan: Str, days: Int = 20) {
-  saved = Diary { reach: wish.reach, wish, throws: throws_of(plan)[..days] }
+  saved = Diary { stretch: wish.stretch, wish, throws: throws_of(plan)[..days] }
   tab.store(:local, "mudballs.latest_season", json.encode(saved))
   tab.reload()
   expect becomes_true(6s, () => not tab.is_visible("Bringing back your season…"))

@@ -6,7 +6,7 @@ import ./game
 import ./half_second
 import ./other_pages
 import ./rules/grid { Cell }
-import ./rules/reaches { Reach }
+import ./rules/stretches { Stretch }
 import ./rules/wishes { Wish }
 import ./sounds
 
@@ -14,19 +14,19 @@ import ./sounds
 pub type Move =
   | throw(target: Cell, pressed_at: F64)
   | choose_wish(Wish?)
-  | choose_reach(Reach)
+  | choose_stretch(Stretch)
   | start_over
-  | move_on(Reach, Wish?)
+  | move_on(Stretch, Wish?)
 
 // Every move comes through here, so none is made in a season that has fallen behind.
 pub fn make(move: Move) {
   other_pages.take_up()
   match move {
     :throw(target, pressed_at) => throw(target, pressed_at)
-    :choose_wish(wish) => if wish != game.season.wish { choose_wish(wish) }
-    :choose_reach(reach) => if reach != game.season.creek.reach { ask_to_start(reach, none) }
-    :start_over => ask_to_start(game.season.creek.reach, game.season.wish)
-    :move_on(reach, wish) => ask_to_start(reach, wish)
+    :choose_wish(wish) => choose_wish(wish)
+    :choose_stretch(stretch) => choose_stretch(stretch)
+    :start_over => ask_to_start(game.season.creek.stretch, game.season.wish)
+    :move_on(stretch, wish) => ask_to_start(stretch, wish)
   }
 }
 
@@ -38,21 +38,26 @@ fn throw(target: Cell, pressed_at: F64) {
   }
 }
 
-// The season carries on if it can. Otherwise a new one starts on the wish's own reach, which may
+// The season carries on if it can. Otherwise a new one starts on the wish's own stretch, which may
 // not be that of a season that has just been taken up.
 fn choose_wish(wish: Wish?) {
-  reach = wish?.reach else game.season.creek.reach
+  if wish == game.season.wish { return }
+  stretch = wish?.stretch else game.season.creek.stretch
   match game.obstacle_to(wish) {
     none => {
       game.change_wish(wish)
       save()
     }
-    some(:rope) => ask_to_start(reach, wish, why: thrown_inside_rope)
-    some(:ended | :other_reach) => ask_to_start(reach, wish)
+    some(:rope) => ask_to_start(stretch, wish, why: thrown_inside_rope)
+    some(:ended | :other_stretch) => ask_to_start(stretch, wish)
   }
 }
 
-action ask_to_start(reach: Reach, wish: Wish?, why: Text = "") {
+fn choose_stretch(stretch: Stretch) {
+  if stretch != game.season.creek.stretch { ask_to_start(stretch, none) }
+}
+
+action ask_to_start(stretch: Stretch, wish: Wish?, why: Text = "") {
   skip if running
 
   if game.is_under_way {
@@ -67,13 +72,13 @@ action ask_to_start(reach: Reach, wish: Wish?, why: Text = "") {
     if other_pages.take_up() or not is_sure { return }
   }
 
-  start(reach, wish)
+  start(stretch, wish)
 }
 
 pub fn withdraw_question() { ask_to_start.stop() }
 
-fn start(reach: Reach, wish: Wish?) {
-  game.replace_season(Diary { reach, wish })
+fn start(stretch: Stretch, wish: Wish?) {
+  game.replace_season(Diary { stretch, wish })
   save()
 }
 

@@ -1,10 +1,10 @@
-// The largest island that has outlasted the flood on each reach, and the wishes that have been
+// The largest island that has outlasted the flood on each stretch, and the wishes that have been
 // granted, kept in this browser.
 import json { Json }
 import storage
 import ./diary
 import ./game
-import ./rules/reaches { Reach }
+import ./rules/stretches { Stretch }
 import ./rules/wishes { Wish }
 
 data Records { best_areas: Map<Text, Int> = Map() }
@@ -12,10 +12,12 @@ Records is Json
 
 live saved = storage.slot("mudballs.records", Records {})
 
-pub fn best_on(reach: Reach) -> Int? { @saved.value.best_areas.get(reach.name) }
+pub fn best_on(stretch: Stretch) -> Int? { @saved.value.best_areas.get(stretch.name) }
 
-pub fn note(reach: Reach, area: Int) {
-  @saved.change(it => it.best_areas[reach.name] = max(area, it.best_areas.get(reach.name) else 0))
+pub fn note(stretch: Stretch, area: Int) {
+  @saved.change(
+    it => it.best_areas[stretch.name] = max(area, it.best_areas.get(stretch.name) else 0)
+  )
 }
 
 data Grants { wishes: List<Wish> = [] }
@@ -35,6 +37,6 @@ task note_ending {
   run while game.season.phase is :over
 
   if diary.is_behind() { return }
-  note(game.season.creek.reach, game.season.island.size)
+  note(game.season.creek.stretch, game.season.island.size)
   if game.is_granted and game.season.wish is some(wish) { note_granted(wish) }
 }

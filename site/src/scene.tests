@@ -178,7 +178,7 @@ test "on a small phone, the legend hides no stake" {
   tab.resize(320, 568)
   tab.click("Show the current")
   for wish in Wish.all {
-    tab.click(css("#{wish.reach.name}"))
+    tab.click(css("#{wish.stretch.name}"))
     tab.click(wish.title)
     (creek, legend) = (tab.bounding_box(css("#surface")), tab.bounding_box(css(".legend")))
     for stake in wish.stakes {

@@ -19,7 +19,7 @@ pub view Calendar() {
       <span id="left">"{game.mudballs_left.with_noun("mudball", "mudballs")} left"</span>
       // On a phone the meter is out of sight, below the creek.
       <span class="area">
-        "{game.season.island.size} of {game.season.creek.reach.lodge_area} sq ft"
+        "{game.season.island.size} of {game.season.creek.stretch.lodge_area} sq ft"
       </span>
     </p>
     <ol aria-label="Forecast">

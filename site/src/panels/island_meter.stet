@@ -4,7 +4,7 @@ import ../rules/lodge { margin_of }
 
 pub view IslandMeter() {
   live area = game.season.island.size
-  live needed = game.season.creek.reach.lodge_area
+  live needed = game.season.creek.stretch.lodge_area
   live margin = margin_of(@area, @needed)
 
   // The goal is two thirds of the way along, which leaves room to show a margin for the flood.

@@ -33,7 +33,7 @@ pub view Player() {
 
 view AreaChart() {
   areas = game.season.snapshots.map(snapshot => snapshot.island.size)
-  needed = game.season.creek.reach.lodge_area
+  needed = game.season.creek.stretch.lodge_area
   top = max(needed, areas.max() else 0) + 20
   points = List.filled_by(areas.size, frame => "{frame},{top - areas[frame]}").join(" ")
 

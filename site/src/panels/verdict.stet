@@ -4,11 +4,11 @@ import ../advice { describe_reasons }
 import ../game
 import ../moves
 import ../rules/lodge { Outcome }
-import ../rules/reaches { Reach }
+import ../rules/stretches { Stretch }
 import ../rules/wishes { Wish }
 
 pub view Verdict(outcome: Outcome) {
-  (reach, wish) = (game.season.creek.reach, game.season.wish)
+  (stretch, wish) = (game.season.creek.stretch, game.season.wish)
   area = game.season.island.size
 
   <div class="verdict row" class.granted={game.is_granted}>
@@ -16,7 +16,7 @@ pub view Verdict(outcome: Outcome) {
       <Headline outcome={outcome}/>
       <p>
         if area == 0 { "No island was left" } else { "An island of {area} sq ft was left" }
-        ", and a lodge needs {reach.lodge_area}."
+        ", and a lodge needs {stretch.lodge_area}."
       </p>
       if wish is some(chosen) and game.wish_outcome is some(:denied(reasons)) {
         <p id="reasons">{describe_reasons(reasons, chosen)}</p>
@@ -25,11 +25,11 @@ pub view Verdict(outcome: Outcome) {
     <button class="end" on.click={moves.make(:start_over)}>"Play again"</button>
     if wish is some(chosen) {
       if game.is_granted and Wish.all.get(Int(chosen) + 1) is some(next) {
-        <button class="primary" on.click={moves.make(:move_on(next.reach, next))}>
+        <button class="primary" on.click={moves.make(:move_on(next.stretch, next))}>
           "Next wish: {next.title}"
         </button>
       }
-    } else if outcome is :built(_) and Reach.all.get(Int(reach) + 1) is some(next) {
+    } else if outcome is :built(_) and Stretch.all.get(Int(stretch) + 1) is some(next) {
       <button class="primary" on.click={moves.make(:move_on(next, none))}>
         "On to {next.title}"
       </button>

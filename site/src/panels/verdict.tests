@@ -12,7 +12,7 @@ import ../rules/plans {
 
 with test_tabs
 
-test "a large enough island gets the lodge, and the way on to the next reach" {
+test "a large enough island gets the lodge, and the way on to the next stretch" {
   set_time_limit(5m)
   expected = by_the_rules(in_pairs)
   some(:built(site)) = expected.outcome() else panic("this plan wins")
@@ -116,7 +116,7 @@ test "an island that's too small gets no lodge, and the shortfall is shown" {
   expect text_of(tab, "#left") == "20 mudballs left" and text_of(tab, "#area") == "0 of 240 sq ft"
 }
 
-test "with no island left, all that this reach's lodge needs is shown in mid-creek" {
+test "with no island left, all that this stretch's lodge needs is shown in mid-creek" {
   set_time_limit(5m)
   tab = open_game()
   choose(tab, css("#narrows"))
@@ -129,7 +129,7 @@ test "with no island left, all that this reach's lodge needs is shown in mid-cre
   expect text_of(tab, ".needed") == "What a lodge needs"
   expect_oval(tab, 300, 39.5, 21.5)
   expect_unbroken_edge(tab, 300)
-  expect text_of(tab, ".reaches small") == "Wide and gentle | Winding and brisk | Best: 0 sq ft"
+  expect text_of(tab, ".stretches small") == "Wide and gentle | Winding and brisk | Best: 0 sq ft"
   tab.click("Play again")
   expect text_of(tab, "#left") == "20 mudballs left" and text_of(tab, "#area") == "0 of 300 sq ft"
 }
@@ -149,7 +149,7 @@ test "an island that's exactly large enough gets the lodge, and the whole page a
   expect text_of(tab, "#margin") == "Room for a lodge, with 0 to spare"
   expect text_of(tab, "#verdict h2") == "The muskrat has a home!"
   expect tab.count(css(".filled.enough")) == 1 and tab.count(css("#pool svg")) == 1
-  expect text_of(tab, ".reaches small") == "Best: 240 sq ft | Best: 7 sq ft | Pinched and fierce"
+  expect text_of(tab, ".stretches small") == "Best: 240 sq ft | Best: 7 sq ft | Pinched and fierce"
 }
 
 test "an island that's one square foot short gets no lodge, and the whole page agrees" {
@@ -211,7 +211,8 @@ test "a lodge alone doesn't grant a wish, but its island counts as the stretch's
   expect text_of(tab, "#advice").contains("not quite the island I wished for")
   resume(tab, :front_door, door_silted_up)
   expect_denied(tab, headline, "The buoy is aground.", "Stake: on the island | Buoy: aground")
-  expect text_of(tab, ".reaches small") == "Best: 440 sq ft | Best: 310 sq ft | Pinched and fierce"
+  expect text_of(tab, ".stretches small")
+    == "Best: 440 sq ft | Best: 310 sq ft | Pinched and fierce"
 }
 
 test "with no lodge, the verdict gives the shortfall and every other reason" {

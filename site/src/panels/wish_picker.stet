@@ -9,7 +9,7 @@ pub view WishPicker() {
   <div class="wishes">
     <div role="group" aria-label="Wish">
       <Choice wish={none}/>
-      for wish in Wish.all.filter(wish => wish.reach == game.season.creek.reach) {
+      for wish in Wish.all.filter(wish => wish.stretch == game.season.creek.stretch) {
         <Choice wish={wish}/>
       }
     </div>

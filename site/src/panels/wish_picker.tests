@@ -131,7 +131,8 @@ test "only a granted wish is marked, and the mark outlasts a later failure and a
   tab.click("Free play")
   tab.reload()
   expect marked(tab) == "The Long Tail"
-  expect text_of(tab, ".reaches small") == "Best: 472 sq ft | Best: 279 sq ft | Pinched and fierce"
+  expect text_of(tab, ".stretches small")
+    == "Best: 472 sq ft | Best: 279 sq ft | Pinched and fierce"
 }
 
 test "two tabs that each grant a wish keep both marks" {

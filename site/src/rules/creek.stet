@@ -4,8 +4,8 @@ import ./grid {
   Cell, are_beside, cell_at, cell_count, column_of, columns, nearest_cell, row_of, rows, waterline,
 }
 import ./islands { is_back_of_bank }
-import ./reaches { Reach }
 import ./silt { Grains, Silt, nothing_floats_upstream, sand_slope }
+import ./stretches { Stretch }
 import ./weather { Water }
 
 pub const mudball_grains = 1250
@@ -39,7 +39,7 @@ fn Rounder.whole(edit self, amount: F64) -> Grains {
 pub data Stage { water: Water, bed: List<Grains>, mud: List<Grains>, turf: List<Grains> }
 
 pub type Creek {
-  pub readonly reach: Reach,
+  pub readonly stretch: Stretch,
   pub readonly silt: Silt,
   pub readonly current: Current = Current(),
   pub readonly water: Water = Water {},
@@ -61,7 +61,7 @@ pub type Creek {
   claim every method {
     every cell in 0..cell_count { @turf[cell] <= (old @turf)[cell] }
   }
-  claim every method { @reach == old @reach and @first_bed == old @first_bed }
+  claim every method { @stretch == old @stretch and @first_bed == old @first_bed }
   claim every method { nothing_floats_upstream(old @silt, @silt) }
   claim every method except [tick] {
     identical(@current, old @current)
@@ -69,16 +69,16 @@ pub type Creek {
       and identical(@history, old @history)
   }
 
-pub fn Creek.new(reach: Reach) -> Creek {
+pub fn Creek.new(stretch: Stretch) -> Creek {
   claim result.silt.thrown == 0 and result.silt.at_start == result.first_bed.sum()
   claim result.silt.bed == result.first_bed and result.turf == result.first_bed
 
-  first_bed = reach.first_bed()
+  first_bed = stretch.first_bed()
   mud: List<Grains> = first_bed.map(height => if height > waterline - 35 { height } else { 0 })
   var current = Current()
-  for _ in 0..120 { current.follow(first_bed, waterline, reach.discharge) }
+  for _ in 0..120 { current.follow(first_bed, waterline, stretch.discharge) }
   Creek {
-    reach,
+    stretch,
     silt: Silt(first_bed),
     current,
     turf: first_bed,
@@ -158,7 +158,7 @@ pub fn Creek.tick(edit self, water: Water) {
 
   @water = water
   @current.trail_wakes(cell => obstacle(@silt.bed[cell], @mud[cell], @first_bed[cell], water.level))
-  @current.follow(@silt.bed, water.level, @reach.discharge * water.strength)
+  @current.follow(@silt.bed, water.level, @stretch.discharge * water.strength)
   @feed()
 
   // Going upstream keeps a grain from being carried along twice. The backs of the banks are left

@@ -45,7 +45,7 @@ test "the creek breaks through a dam" {
 }
 
 test "the flood never reaches the back of a bank" {
-  bed = Reach.all[each(0..3)].first_bed()
+  bed = Stretch.all[each(0..3)].first_bed()
   crest = Weather.flood.water_at(Weather.flood.ticks / 2).level
   expect bed[..columns].all(ground => ground >= crest)
   expect bed[cell_count - columns..].all(ground => ground >= crest)
@@ -74,7 +74,7 @@ test "a wall of mud across either end leaves the current finite and the banks' b
 fn flume() -> Creek {
   bed: List<Grains> = List.filled(cell_count, waterline - 30)
   Creek {
-    reach: :pool,
+    stretch: :pool,
     silt: Silt(bed),
     first_bed: bed,
     turf: bed,

@@ -46,7 +46,7 @@ pub fn play_on(edit season: Season, throws: [Cell]) {
 }
 
 pub fn played(wish: Wish, plan: Str, days: Int = 20) -> Season {
-  var season = Season(wish.reach, wish: wish)
+  var season = Season(wish.stretch, wish: wish)
   play_on(edit season, throws_of(plan)[..days])
   season
 }

@@ -7,9 +7,9 @@ import ./creek { Creek, Stage, grass_line, has_landed_at, mudball_grains }
 import ./grid { Cell, cell_count, waterline }
 import ./islands { largest_island }
 import ./lodge { Outcome, outcome_for }
-import ./reaches { Reach }
 import ./silt { Grains }
 import ./standing { Marker, WishOutcome, lists_the_standing, markers_of, wish_outcome_for }
+import ./stretches { Stretch }
 import ./weather { Weather, weather_on }
 import ./wishes { Wish, is_near_a_stake, is_offered, is_roped_off }
 
@@ -43,7 +43,7 @@ pub type Season {
   pub readonly island: List<Cell>,
   pub readonly snapshots: List<Frozen<Snapshot>>,
 }
-  claim is_offered(@wish, @creek.reach)
+  claim is_offered(@wish, @creek.stretch)
   // There's one throw a day, and all twenty are made before the flood.
   claim 1 <= @day <= flood_day and @throws.size <= mudballs
   claim @throws.size == if @phase is :aiming { @day - 1 } else { min(@day, mudballs) }
@@ -70,7 +70,7 @@ pub type Season {
     or @snapshots.last() is some(last) and last.bed == @creek.silt.bed and last.island == @island
   // Nothing that has happened is ever rewritten.
   claim every method {
-    @creek.reach == old @creek.reach
+    @creek.stretch == old @creek.stretch
       and @creek.first_bed == old @creek.first_bed
       and (old @throws).is_prefix_of(@throws)
       and (old @snapshots).is_prefix_of(@snapshots)
@@ -120,12 +120,12 @@ spec fn shows(snapshot: Snapshot, history: [Stage], ticks: Int) -> Bool {
     and snapshot.island == largest_island(snapshot.bed)
 }
 
-pub fn Season.new(reach: Reach, wish: Wish? = none) -> Season {
-  require is_offered(wish, reach)
-  claim result.creek.reach == reach and result.phase is :aiming and result.throws.is_empty()
+pub fn Season.new(stretch: Stretch, wish: Wish? = none) -> Season {
+  require is_offered(wish, stretch)
+  claim result.creek.stretch == stretch and result.phase is :aiming and result.throws.is_empty()
   claim result.wish == wish
 
-  creek = Creek(reach)
+  creek = Creek(stretch)
   island = largest_island(creek.silt.bed)
   Season { snapshots: [snapshot_of(creek, 0, island)], creek, wish, island }
 }
@@ -178,12 +178,12 @@ pub fn Season.throw(edit self, target: Cell) {
 pub fn Season.can_change_wish(self, wish: Wish?, yet_to_land: [Cell] = []) -> Bool {
   claim result
     == (@phase is not :over
-      and (if wish is some(chosen) { chosen.reach == @creek.reach })
+      and (if wish is some(chosen) { chosen.stretch == @creek.stretch })
       and (every target in @throws { not is_near_a_stake(wish, target, 5) })
       and (every target in yet_to_land { not is_near_a_stake(wish, target, 5) }))
 
   @phase is not :over
-    and is_offered(wish, @creek.reach)
+    and is_offered(wish, @creek.stretch)
     and not @throws.any(target => is_roped_off(wish, target))
     and not yet_to_land.any(target => is_roped_off(wish, target))
 }
@@ -225,7 +225,7 @@ pub fn Season.flow(edit self) {
 
 pub fn Season.outcome(self) -> Outcome? {
   claim if @phase is :over {
-    result == outcome_for(largest_island(@creek.silt.bed), @creek.reach.lodge_area)
+    result == outcome_for(largest_island(@creek.silt.bed), @creek.stretch.lodge_area)
   } else {
     result is none
   }
@@ -236,7 +236,7 @@ pub fn Season.outcome(self) -> Outcome? {
     ends_with_the_flood(@creek.history) and @creek.water.level == waterline
   }
 
-  if @phase is :over { outcome_for(@island, @creek.reach.lodge_area) } else { none }
+  if @phase is :over { outcome_for(@island, @creek.stretch.lodge_area) } else { none }
 }
 
 // The stakes and the buoy as they stood in a snapshot. Free play has none.
@@ -267,14 +267,14 @@ pub fn Season.wish_outcome(self) -> WishOutcome? {
   // It's granted exactly when the lodge is built, and every stake and buoy is met.
   claim if @phase is :over and @wish is some(wish) {
     (result is some(:granted))
-      == (island.size >= wish.reach.lodge_area
+      == (island.size >= wish.stretch.lodge_area
         and (every stake in wish.stakes { island.has(stake) })
         and (if wish.buoy is some(buoy) { bed[buoy] < waterline }))
   }
 
   // Otherwise every reason is given, and no other.
   claim if result is some(:denied(reasons)) {
-    short = @creek.reach.lodge_area - island.size
+    short = @creek.stretch.lodge_area - island.size
     (if short > 0 { reasons.missing == short } else { reasons.missing is none })
       and reasons.unmet == @markers().filter(marker => marker.standing is not :on_island | :afloat)
   }

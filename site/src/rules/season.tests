@@ -6,8 +6,8 @@ fn Season.play(edit self, target: Cell) {
   while @phase is :flowing { @flow() }
 }
 
-fn played(reach: Reach, plan: fn(Int) -> Cell) -> Season {
-  var season = Season(reach)
+fn played(stretch: Stretch, plan: fn(Int) -> Cell) -> Season {
+  var season = Season(stretch)
   for turn in 0..mudballs { season.play(plan(turn)) }
   season
 }
@@ -35,15 +35,15 @@ test "a throw at the grass costs nothing, and the water waits" {
 }
 
 test "on the first morning, every cell takes a throw but those of the meadow" {
-  season = Season(Reach.all[each(0..3)])
+  season = Season(Stretch.all[each(0..3)])
   for cell in 0..cell_count {
     expect season.can_throw(cell) == (season.creek.silt.bed[cell] < 134)
   }
 }
 
-test "every reach can be won" {
+test "every stretch can be won" {
   set_time_limit(120s)
-  var season = played(Reach.all[each(0..3)], arrowheads)
+  var season = played(Stretch.all[each(0..3)], arrowheads)
   expect season.outcome() is some(:built(_))
 
   season.throw(cell_at(70, 22))
@@ -86,7 +86,7 @@ test "the island is judged only after 420 ticks of flood, which rises 40 grains 
 test "wherever the mud is thrown, the season ends and the water keeps a sane speed" {
   set_time_limit(5m)
   seed = each(0..6)
-  var rng = random.new(seed), season = Season(Reach.all[seed % 3])
+  var rng = random.new(seed), season = Season(Stretch.all[seed % 3])
 
   // Half of these seasons scatter their mud, and half keep to a narrow band, as if to dam the
   // creek.

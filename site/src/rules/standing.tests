@@ -48,7 +48,7 @@ test "each wish can be granted, and its throws make the creek that they always d
   expect fingerprint(season)
     == [612390347, 384531331, 947479399, 845735911, 319988899, 792687528][at]
 
-  var free = Season(wish.reach)
+  var free = Season(wish.stretch)
   play_on(edit free, season.throws)
   expect fingerprint(free) == fingerprint(season) and free.snapshots == season.snapshots
   expect free.wish_outcome() is none

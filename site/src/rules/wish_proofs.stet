@@ -31,7 +31,7 @@ fn after_change(take season: Season, wish: Wish?) -> Season {
 }
 
 pub proof fn a_wish_starts_as_free_play_does(wish: Wish) {
-  claim if Season(wish.reach, wish: wish) returns wished and Season(wish.reach) returns free {
+  claim if Season(wish.stretch, wish: wish) returns wished and Season(wish.stretch) returns free {
     are_alike_but_for_wish(wished, free)
   }
 }

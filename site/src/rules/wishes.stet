@@ -1,22 +1,22 @@
 // The muskrat's wishes: places that the island has to reach, and places that it has to leave wet.
 import ./grid { Cell, cell_at, column_of, row_of }
-import ./reaches { Reach }
+import ./stretches { Stretch }
 
 // A rope runs this many columns and rows from its stake.
 pub const rope_distance = 5
 
 // The stakes are in order from upstream.
-pub table Wish   | title: Str           | reach: Reach | stakes: List<Cell>                | buoy: Cell? {
-  long_tail      | "The Long Tail"      | :pool        | [cell_at(66, 17)]                 | none
-  stem_to_stern  | "Stem to Stern"      | :pool        | [cell_at(8, 23), cell_at(68, 19)] | none
-  against_stream | "Against the Stream" | :bend        | [cell_at(8, 26)]                  | none
-  front_door     | "The Front Door"     | :bend        | [cell_at(64, 17)]                 | cell_at(44, 20)
-  below_neck     | "Below the Neck"     | :narrows     | [cell_at(72, 25)]                 | cell_at(40, 22)
-  in_neck        | "In the Neck"        | :narrows     | [cell_at(40, 18)]                 | none
+pub table Wish   | title: Str           | stretch: Stretch | stakes: List<Cell>                | buoy: Cell? {
+  long_tail      | "The Long Tail"      | :pool            | [cell_at(66, 17)]                 | none
+  stem_to_stern  | "Stem to Stern"      | :pool            | [cell_at(8, 23), cell_at(68, 19)] | none
+  against_stream | "Against the Stream" | :bend            | [cell_at(8, 26)]                  | none
+  front_door     | "The Front Door"     | :bend            | [cell_at(64, 17)]                 | cell_at(44, 20)
+  below_neck     | "Below the Neck"     | :narrows         | [cell_at(72, 25)]                 | cell_at(40, 22)
+  in_neck        | "In the Neck"        | :narrows         | [cell_at(40, 18)]                 | none
 }
 
-// Free play, which is no wish, is offered on every reach.
-pub fn is_offered(wish: Wish?, reach: Reach) -> Bool { (wish?.reach else reach) == reach }
+// Free play, which is no wish, is offered on every stretch.
+pub fn is_offered(wish: Wish?, stretch: Stretch) -> Bool { (wish?.stretch else stretch) == stretch }
 
 // This and the claim below write 80 for the columns and 5 for a rope on purpose. They share nothing
 // with the code, so a slip in its constants, or in `column_of`, fails the proof.

@@ -7,7 +7,7 @@ fn place_of(cell: Cell) -> Text { "({column_of(cell)}, {row_of(cell)})" }
 test "the wishes are those that the muskrat made, in order" {
   rows = Wish.all.map(wish => {
     stakes = wish.stakes.map(place_of).join(", ")
-    "{wish.reach.title} | {wish.title} | {stakes} | {wish.buoy.map(place_of) else "none"}"
+    "{wish.stretch.title} | {wish.title} | {stakes} | {wish.buoy.map(place_of) else "none"}"
   })
 
   expect rows == [
@@ -49,7 +49,7 @@ test "each stake ropes off eleven cells by eleven, and a buoy none" {
   }
 
   expect roped == 121 * wish.stakes.size
-  if wish.buoy is some(buoy) { expect Season(wish.reach, wish: wish).can_throw(buoy) }
+  if wish.buoy is some(buoy) { expect Season(wish.stretch, wish: wish).can_throw(buoy) }
 }
 
 test "a season can't take a wish whose rope it has thrown inside, whether or not that has landed" {

@@ -43,7 +43,7 @@ pub fn Actor.paint(self, pen: Pen, clock: F64) {
   if timelapse.is_at_end and game.outcome is some(outcome) {
     match outcome {
       :built(site) => paint_lodge(pen, middle_of(site), @lodge_progress)
-      :short(_) => paint_shortfall(pen, center_of(game.season.island), creek.reach.lodge_area)
+      :short(_) => paint_shortfall(pen, center_of(game.season.island), creek.stretch.lodge_area)
     }
   }
 

@@ -16,7 +16,7 @@ pub var shows_speeds = false
 var is_stale = true
 
 // Comparing this is much cheaper than comparing the ground itself.
-live moment = (game.season.creek.reach, game.season.phase, game.season.day, game.season.tick)
+live moment = (game.season.creek.stretch, game.season.phase, game.season.day, game.season.tick)
 
 task notice_changes {
   restart on @moment, @shows_speeds, timelapse.frame

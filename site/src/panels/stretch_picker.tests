@@ -3,13 +3,13 @@ import ../helpers { open_game, paint_at, text_of, throw }
 
 with test_tabs
 
-test "another reach has its own banks and its own goal" {
+test "another stretch has its own banks and its own goal" {
   tab = open_game()
   expect paint_at(tab, 38, 10) == :water
   tab.click(css("#narrows"))
   wait(500ms)
   expect paint_at(tab, 38, 10) == :grass and text_of(tab, "#area") == "0 of 300 sq ft"
-  expect text_of(tab, ".reaches [aria-pressed=true] strong") == "Mink Narrows"
+  expect text_of(tab, ".stretches [aria-pressed=true] strong") == "Mink Narrows"
 }
 
 test "a season that has begun is only given up after asking" {
@@ -34,10 +34,11 @@ test "a mudball that's in the air doesn't land in the next season" {
   expect text_of(tab, "#left") == "20 mudballs left" and paint_at(tab, 30, 22) == :water
 }
 
-test "a reach shows its best island, with a lodge if that was large enough" {
+test "a stretch shows its best island, with a lodge if that was large enough" {
   tab = open_game()
   tab.store(:local, "mudballs.records", `{"best_areas": {"pool": 240, "bend": 279}}`)
   tab.reload()
-  expect text_of(tab, ".reaches small") == "Best: 240 sq ft | Best: 279 sq ft | Pinched and fierce"
+  expect text_of(tab, ".stretches small")
+    == "Best: 240 sq ft | Best: 279 sq ft | Pinched and fierce"
   expect tab.count(css("#pool svg")) == 1 and tab.count(css("#bend svg")) == 0
 }

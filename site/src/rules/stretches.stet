@@ -5,14 +5,14 @@ import ./silt { Grains }
 
 // `lodge_area` is the dry ground that the lodge needs, in cells. `discharge` is how much water
 // passes in a tick, as depth times width times speed.
-pub table Reach | title: Str     | blurb: Str           | lodge_area: Int | discharge: F64 {
-  pool          | "Cattail Pool" | "Wide and gentle"    | 240             | 520.0
-  bend          | "Heron Bend"   | "Winding and brisk"  | 280             | 480.0
-  narrows       | "Mink Narrows" | "Pinched and fierce" | 300             | 510.0
+pub table Stretch | title: Str     | blurb: Str           | lodge_area: Int | discharge: F64 {
+  pool            | "Cattail Pool" | "Wide and gentle"    | 240             | 520.0
+  bend            | "Heron Bend"   | "Winding and brisk"  | 280             | 480.0
+  narrows         | "Mink Narrows" | "Pinched and fierce" | 300             | 510.0
 }
 
 // How far the channel's middle is from the grid's, and half of its width, at this column.
-fn Reach.channel(self, x: F64) -> (F64, F64) {
+fn Stretch.channel(self, x: F64) -> (F64, F64) {
   match self {
     :pool => (1.5 * wave(x, 70.0), 13.0 + 1.5 * bump(x, 42.0))
     :bend => (4.0 * wave(x + 7.0, 70.0), 11.5 + 1.0 * bump(x, 30.0))
@@ -23,7 +23,7 @@ fn Reach.channel(self, x: F64) -> (F64, F64) {
 fn wave(x: F64, length: F64) -> F64 { (tau * x / length).sin() }
 fn bump(x: F64, middle: F64) -> F64 { (-((x - middle) / 15.0).powi(2)).exp() }
 
-fn Reach.height_at(self, x: F64, y: F64) -> Grains {
+fn Stretch.height_at(self, x: F64, y: F64) -> Grains {
   (sway, half_width) = @channel(x)
   across = y - F64(rows - 1) / 2.0 - sway
   raggedness = 0.5 * wave(x + 3.0 * across.sign(), 17.0) + 0.3 * wave(x + 2.0 * across.sign(), 7.6)
@@ -36,6 +36,6 @@ fn Reach.height_at(self, x: F64, y: F64) -> Grains {
   (F64(waterline) + relief * leveling).round().to_int_clamped(0, 2 * waterline)
 }
 
-pub fn Reach.first_bed(self) -> List<Grains> {
+pub fn Stretch.first_bed(self) -> List<Grains> {
   List.filled_by(cell_count, cell => @height_at(F64(column_of(cell)), F64(row_of(cell))))
 }
