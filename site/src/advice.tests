@@ -1,21 +1,12 @@
 import test_tabs { becomes_true, css }
 import ./helpers { open_game, text_of, throw_each }
 import ./rules/grid { cell_at }
-import ./rules/plans { door_silted_up, granting, play_on, throws_of }
-import ./rules/stretches { Stretch }
+import ./rules/plans { door_silted_up, granting, play_day, played }
 
-fn after(throws: [(Int, Int)]) -> Season {
-  var season = Season(:pool)
-  for (column, row) in throws {
-    season.throw(cell_at(column, row))
-    while season.phase is :flowing { season.flow() }
-  }
-
-  season
-}
+const jetty = "44: 15 13 13 6 9 9"
 
 test "a spot is described by what's there" {
-  creek = after([(25, 20), (25, 23)]).creek
+  creek = played(:pool, "25: 20 23").creek
   expect describe_spot(creek, cell_at(25, 1)).starts_with("Grass")
   expect describe_spot(creek, cell_at(25, 22)).starts_with("Dry ground")
   expect describe_spot(creek, cell_at(25, 17)).starts_with("Fast water")
@@ -25,14 +16,14 @@ test "a spot is described by what's there" {
 }
 
 test "the advice answers what has just happened" {
-  expect advice_for(after([])).starts_with("Start far from both banks")
-  expect advice_for(after([(25, 22)])).starts_with("The water slows")
-  expect advice_for(after([(44, 7)])).starts_with("Ground that touches a bank")
-  expect advice_for(after([(44, 22), (44, 22), (44, 22)])).starts_with("Rain today")
+  expect advice_for(Season(:pool)).starts_with("Start far from both banks")
+  expect advice_for(played(:pool, "25: 22")).starts_with("The water slows")
+  expect advice_for(played(:pool, "44: 7")).starts_with("Ground that touches a bank")
+  expect advice_for(played(:pool, "44: 22 22 22")).starts_with("Rain today")
 }
 
 test "a jetty turns the channel into the island, and the advice notices the loss" {
-  season = after([(44, 15), (44, 13), (44, 13), (44, 6), (44, 9), (44, 9)])
+  season = played(:pool, jetty)
   expect advice_for(season).starts_with("The island has shrunk")
 }
 
@@ -42,8 +33,7 @@ test "on day 1 the muskrat explains the wish, and then goes back to its tips" {
   advice = advice_for(season)
   expect advice.starts_with("I wish for") and advice.contains("stake") and advice.contains("rope")
   expect advice.contains("buoy") == (wish.buoy is not none)
-  season.throw(cell_at(25, 22))
-  while season.phase is :flowing { season.flow() }
+  play_day(edit season, cell_at(25, 22))
   expect not advice_for(season).starts_with("I wish for")
 }
 
@@ -56,8 +46,7 @@ test "every wish forbids a throw inside its ropes, and says nothing of where the
 }
 
 test "a new wish is explained ahead of any other advice, and free play needs no explaining" {
-  throws: List<(Int, Int)> = [(44, 15), (44, 13), (44, 13), (44, 6), (44, 9), (44, 9)]
-  var season = after(throws[..each(1..=6)])
+  var season = played(:pool, jetty, days: each(1..=6))
   usual = advice_for(season)
   expect advice_for(season, is_wish_new: true) == usual
   season.change_wish(:long_tail)
@@ -68,16 +57,10 @@ test "a new wish is explained ahead of any other advice, and free play needs no 
 expect runs_off_the_picture([cell_at(0, 22)]) and runs_off_the_picture([cell_at(79, 22)])
 expect not runs_off_the_picture([cell_at(1, 22), cell_at(78, 22)])
 
-fn farewell_in_free_play(stretch: Stretch, plan: Str) -> Text {
-  var season = Season(stretch)
-  play_on(edit season, throws_of(plan))
-  advice_for(season)
-}
-
 test "only an island that's all in the picture is said to have water on every side" {
   set_time_limit(2m)
-  expect farewell_in_free_play(:bend, door_silted_up).contains("water on every side")
-  expect farewell_in_free_play(:pool, granting(:stem_to_stern))
+  expect advice_for(played(:bend, door_silted_up)).contains("water on every side")
+  expect advice_for(played(:pool, granting(:stem_to_stern)))
     == "Dry feet at last, on an island that runs right out of sight. Thank you!"
 }
 

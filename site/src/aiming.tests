@@ -1,9 +1,7 @@
 import random
 import test_tabs { BrowserTab, becomes_true, css, wait }
 import ./helpers { aim, choose, open_game, paint_at, paint_of, pixel_of, resume, text_of, throw }
-import ./rules/grid { cell_at }
-import ./rules/plans { granting, play_on }
-import ./rules/season { Season }
+import ./rules/plans { granting, played }
 
 with test_tabs
 
@@ -65,8 +63,7 @@ test "the keys aim and throw, and a held key throws once" {
 
 // The ledger would differ if the mudball had landed a cell away.
 fn expect_first_throw_at(tab: BrowserTab, column: Int, row: Int, area: Int) {
-  var season = Season(:pool)
-  play_on(edit season, [cell_at(column, row)])
+  season = played(:pool, "{column}: {row}")
   wait(4s)
   expect text_of(tab, "#day, #left, #area") == "Day 2 | 19 mudballs left | {area} of 240 sq ft"
   expect tab.texts(css("#ledger dd"))[4] == season.creek.silt.bed.sum().with_commas()

@@ -1,11 +1,9 @@
 import json
 import random
 import test_tabs { BrowserTab, becomes_true, css, wait }
-import ./helpers {
-  by_the_rules, choose, in_pairs, open_game, paint_at, play_to_flood, return_to, text_of, throw,
-}
+import ./helpers { choose, open_game, paint_at, return_to, text_of, throw, throw_each }
 import ./rules/grid { cell_at, column_of, row_of }
-import ./rules/plans { granting, play_on, stern_one_grain_under, throws_of }
+import ./rules/plans { granting, in_pairs, play_day, played, stern_one_grain_under, throws_of }
 import ./rules/stretches { Stretch }
 
 with test_tabs
@@ -34,8 +32,7 @@ data Sitting { tab: BrowserTab, season: Season }
 fn Sitting.lob(edit self, column: Int, row: Int) {
   wait(500ms)
   throw(@tab, column, row)
-  @season.throw(cell_at(column, row))
-  while @season.phase is :flowing { @season.flow() }
+  play_day(edit @season, cell_at(column, row))
 }
 
 fn Sitting.start_on(edit self, stretch: Stretch) {
@@ -124,9 +121,9 @@ test "two tabs that take turns play one season, even if one is left with a mudba
 
 test "a player who leaves during the flood, or after it, gets the verdict, record and time-lapse" {
   set_time_limit(5m)
-  expected = by_the_rules(in_pairs)
+  expected = played(:pool, in_pairs)
   tab = open_game()
-  play_to_flood(tab, in_pairs)
+  throw_each(tab, in_pairs)
   expect text_of(tab, "#day") == "The flood"
   for _ in 0..2 {
     tab.reload()
@@ -163,8 +160,7 @@ test "a season comes back with its wish, and its ropes" {
 }
 
 test "a season that was saved before there were wishes opens as free play" {
-  var saved = Season(:bend)
-  play_on(edit saved, [cell_at(64, 17), cell_at(8, 26)])
+  saved = played(:bend, "64: 17; 8: 26")
   open_game().store(:local, "mudballs.latest_season", `{"reach":"bend","throws":[1424,2088]}`)
   Sitting { tab: open_game(), season: saved }.expect_shown()
 }
@@ -236,12 +232,7 @@ test "a season that has ended can't be judged by another wish while it's being b
 
 // Each step of a test runs a few frames, so a short season would be back before the next one.
 fn halfway_back(first_column: Int = 20) -> Sitting {
-  var saved = Season(:pool)
-  for turn in 0..16 {
-    saved.throw(cell_at(first_column + turn, 22))
-    while saved.phase is :flowing { saved.flow() }
-  }
-
+  saved = played(:pool, List.filled_by(16, turn => "{first_column + turn}: 22").join("; "))
   tab = open_game()
   tab.store(:local, "mudballs.latest_season", json.encode(Diary { throws: saved.throws }))
   tab.reload()

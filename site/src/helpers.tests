@@ -1,9 +1,8 @@
 import json
 import test_tabs { BrowserTab, TestColor, becomes_true, css, open_tab, wait }
 import ./diary { Diary }
-import ./rules/grid { cell_at, column_of, row_of }
+import ./rules/grid { column_of, row_of }
 import ./rules/plans { throws_of }
-import ./rules/season { Season }
 import ./rules/wishes { Wish }
 
 // Frames are costly to paint without a GPU, so these tests take few.
@@ -71,16 +70,6 @@ pub fn has_stake(tab: BrowserTab, column: Int, row: Int) -> Bool {
 
 pub fn text_of(tab: BrowserTab, selector: Str) -> Text { tab.texts(css(selector)).join(" | ") }
 
-// Throws all twenty mudballs, and returns as the flood begins.
-pub fn play_to_flood(tab: BrowserTab, plan: fn(Int) -> (Int, Int)) {
-  if tab.attribute("Fast-forward", "aria-pressed") == "false" { choose(tab, "Fast-forward") }
-  for turn in 0..20 {
-    (column, row) = plan(turn)
-    throw(tab, column, row)
-    wait(2s)
-  }
-}
-
 // Returns on the morning after the last throw, or as the flood begins.
 pub fn throw_each(tab: BrowserTab, plan: Str) {
   if tab.attribute("Fast-forward", "aria-pressed") == "false" { choose(tab, "Fast-forward") }
@@ -88,20 +77,6 @@ pub fn throw_each(tab: BrowserTab, plan: Str) {
     throw(tab, column_of(target), row_of(target))
     wait(2s)
   }
-}
-
-pub fn in_pairs(turn: Int) -> (Int, Int) { (14 + 5 * (turn / 2), 20 + 4 * (turn % 2)) }
-
-// Plays the same throws with no page, to learn what the page should show.
-pub fn by_the_rules(plan: fn(Int) -> (Int, Int)) -> Season {
-  var season = Season(:pool)
-  for turn in 0..20 {
-    (column, row) = plan(turn)
-    season.throw(cell_at(column, row))
-    while season.phase is :flowing { season.flow() }
-  }
-
-  season
 }
 
 // Opens a season as if it had been saved after this many days, which is quicker than playing it.

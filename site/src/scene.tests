@@ -115,7 +115,7 @@ test "a stake stands in its rope and a buoy has none, on a phone too, and free p
 test "the time-lapse shows the stake and buoy as they stood, judged at the morning's level" {
   set_time_limit(5m)
   (stake, buoy) = (cell_at(64, 17), cell_at(44, 20))
-  snapshots = played(:front_door, door_silted_up).snapshots
+  snapshots = played(:bend, door_silted_up, wish: :front_door).snapshots
   expect snapshots[91].island.has(stake) and snapshots[91].bed[stake] < snapshots[91].level
   expect 120 <= snapshots[91].bed[buoy] < snapshots[91].level
 

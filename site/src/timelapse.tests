@@ -1,12 +1,13 @@
 import test_tabs { BrowserTab, becomes_true, css, wait }
-import ./helpers { by_the_rules, choose, in_pairs, open_game, paint_at, play_to_flood, text_of }
+import ./helpers { choose, open_game, paint_at, text_of, throw_each }
 import ./rules/grid { cell_at }
+import ./rules/plans { in_pairs, one_heap, played }
 import ./rules/season { Snapshot }
 
 test "the flood is followed by a time-lapse, which can be paused and wound" with test_tabs {
   set_time_limit(5m)
   tab = open_game()
-  play_to_flood(tab, _ => (30, 22))
+  throw_each(tab, one_heap)
   expect text_of(tab, "#day") == "The flood" and tab.count(css("#moment")) == 0
 
   expect becomes_true(5s, () => tab.is_visible("Pause"))
@@ -49,7 +50,7 @@ fn expect_picture_of(tab: BrowserTab, snapshot: Snapshot) {
 
 test "a second season's time-lapse is its own, and plays each frame in order" with test_tabs {
   set_time_limit(10m)
-  snapshots = by_the_rules(in_pairs).snapshots
+  snapshots = played(:pool, in_pairs).snapshots
   var days: List<Text> = ["The start"]
   for day in 1..=20 {
     days.grow_by(if day is 4 | 9 | 13 | 17 { 5 } else { 4 }, "Day {day}")
@@ -58,10 +59,10 @@ test "a second season's time-lapse is its own, and plays each frame in order" wi
   days.grow_by(14, "The flood")
 
   tab = open_game()
-  play_to_flood(tab, _ => (30, 22))
+  throw_each(tab, one_heap)
   wait(4s)
   choose(tab, "Play again")
-  play_to_flood(tab, in_pairs)
+  throw_each(tab, in_pairs)
   while tab.count(css("#moment")) == 0 { wait(50ms) }
   for frame, day in days {
     expect tab.value("Time-lapse") == "{frame}"

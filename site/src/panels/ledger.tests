@@ -1,7 +1,6 @@
 import test_tabs { BrowserTab, css, wait }
 import ../helpers { open_game, text_of, throw }
-import ../rules/grid { cell_at }
-import ../rules/season { Season }
+import ../rules/plans { played }
 
 fn figures(tab: BrowserTab) -> List<Int> {
   tab.texts(css("#ledger dd")).filter_map(text => text.replace(",", "").to_int())
@@ -14,9 +13,7 @@ test "the ledger balances at noon, and by morning shows what the rules worked ou
   expect figures(tab)[3] == figures(tab)[7] > figures(tab)[0] + 1250
   wait(2s)
 
-  var season = Season(:pool)
-  season.throw(cell_at(30, 22))
-  while season.phase is :flowing { season.flow() }
+  season = played(:pool, "30: 22")
   silt = season.creek.silt
   total = silt.at_start + silt.washed_in + 1250
   expect figures(tab)[..4] == [season.creek.first_bed.sum(), silt.washed_in, 1250, total]

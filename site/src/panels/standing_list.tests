@@ -20,7 +20,7 @@ test "two stakes are named upstream and downstream, and the list follows the gro
   for days in 0..=1 {
     if days == 1 { throw(tab, 14, 23) }
     wait(4s)
-    bed = played(:stem_to_stern, "14: 23", days: days).creek.silt.bed
+    bed = played(:pool, "14: 23", wish: :stem_to_stern, days: days).creek.silt.bed
     expect tab.texts(css("#standing li")) == [
       "Upstream stake: {120 - bed[cell_at(8, 23)]} grains under water",
       "Downstream stake: {120 - bed[cell_at(68, 19)]} grains under water",

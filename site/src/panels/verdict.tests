@@ -1,25 +1,22 @@
 import math { pi, tau }
 import test_tabs { BrowserTab, TestColor, css, wait }
-import ../helpers {
-  by_the_rules, choose, color_of, in_pairs, open_game, paint_at, play_to_flood, resume, text_of,
-  throw,
-}
+import ../helpers { choose, color_of, open_game, paint_at, resume, text_of, throw, throw_each }
 import ../rules/grid { Cell, cell_count, column_of, row_of }
 import ../rules/plans {
-  below_neck_two_short, door_joined_to_bank, door_silted_up, granting, stern_one_grain_under,
-  tail_cut_off,
+  below_neck_two_short, door_joined_to_bank, door_silted_up, granting, in_pairs, one_heap, played,
+  stern_one_grain_under, tail_cut_off,
 }
 
 with test_tabs
 
 test "a large enough island gets the lodge, and the way on to the next stretch" {
   set_time_limit(5m)
-  expected = by_the_rules(in_pairs)
+  expected = played(:pool, in_pairs)
   some(:built(site)) = expected.outcome() else panic("this plan wins")
   area = expected.island.size
 
   tab = open_game()
-  play_to_flood(tab, in_pairs)
+  throw_each(tab, in_pairs)
   wait(20s)
   expect text_of(tab, "#verdict > *")
     == "The muskrat has a home! | An island of {area} sq ft was left, and a lodge needs 240."
@@ -93,12 +90,12 @@ fn average(cells: [Cell], measure: fn(Cell) -> Int) -> F64 {
 
 test "an island that's too small gets no lodge, and the shortfall is shown" {
   set_time_limit(5m)
-  island = by_the_rules(_ => (30, 22)).island
+  island = played(:pool, one_heap).island
   area = island.size
 
   tab = open_game()
   tab.store(:local, "mudballs.records", `{"best_areas": {"pool": 239}}`)
-  play_to_flood(tab, _ => (30, 22))
+  throw_each(tab, one_heap)
   wait(14s)
   expect text_of(tab, "#verdict h2") == "No lodge: {240 - area} sq ft short"
   expect text_of(tab, "#verdict p") == "An island of {area} sq ft was left, and a lodge needs 240."
@@ -120,7 +117,7 @@ test "with no island left, all that this stretch's lodge needs is shown in mid-c
   set_time_limit(5m)
   tab = open_game()
   choose(tab, css("#narrows"))
-  play_to_flood(tab, _ => (30, 22))
+  throw_each(tab, one_heap)
   wait(4s)
   tab.type("Time-lapse", "98")
   wait(500ms)
@@ -135,15 +132,15 @@ test "with no island left, all that this stretch's lodge needs is shown in mid-c
 }
 
 // A search found this plan, whose last throw decides the island's last square foot.
-fn close_call(turn: Int, last_column: Int) -> (Int, Int) {
-  if turn < 6 { in_pairs(turn) } else if turn < 19 { (14, 22) } else { (last_column, 22) }
+fn close_call(last_column: Int) -> Text {
+  "14: 20 24; 19: 20 24; 24: 20 24; 14:{" 22".repeat(13)}; {last_column}: 22"
 }
 
 test "an island that's exactly large enough gets the lodge, and the whole page agrees" {
   set_time_limit(5m)
   tab = open_game()
   tab.store(:local, "mudballs.records", `{"best_areas": {"pool": 239, "bend": 7}}`)
-  play_to_flood(tab, turn => close_call(turn, 2))
+  throw_each(tab, close_call(2))
   wait(4s)
   expect text_of(tab, "#area") == "240 of 240 sq ft"
   expect text_of(tab, "#margin") == "Room for a lodge, with 0 to spare"
@@ -155,7 +152,7 @@ test "an island that's exactly large enough gets the lodge, and the whole page a
 test "an island that's one square foot short gets no lodge, and the whole page agrees" {
   set_time_limit(5m)
   tab = open_game()
-  play_to_flood(tab, turn => close_call(turn, 1))
+  throw_each(tab, close_call(1))
   wait(4s)
   expect text_of(tab, "#area") == "239 of 240 sq ft"
   expect text_of(tab, "#margin") == "1 short of a lodge"

@@ -1,6 +1,8 @@
-// Seasons whose ends are known. Each is written "column: rows", in the order thrown.
+// Plans of throws, and a way to play them with no page. Each is written "column: rows", in the
+// order thrown.
 import ./grid { Cell, cell_at }
 import ./season { Season }
+import ./stretches { Stretch }
 import ./wishes { Wish }
 
 pub table granting(wish: Wish) -> Str {
@@ -27,6 +29,11 @@ pub const below_neck_two_short =
 pub const tail_cut_off =
   "72: 15 17 19 21; 59: 15 17 19 21; 46: 16 18 20 22; 33: 16 18 20 22; 20: 17 19 21 23"
 
+// On Cattail Pool, the first of these gets a lodge and the second falls far short.
+pub const in_pairs = "14: 20 24; 19: 20 24; 24: 20 24; 29: 20 24; 34: 20 24; 39: 20 24; 44: 20 24; 49: 20 24; 54: 20 24; 59: 20 24"
+
+pub const one_heap = "30:" + " 22".repeat(20)
+
 pub fn throws_of(plan: Str) -> List<Cell> {
   var throws = List<Cell>()
   for group in plan.split(';') {
@@ -37,16 +44,20 @@ pub fn throws_of(plan: Str) -> List<Cell> {
   throws
 }
 
-pub fn play_on(edit season: Season, throws: [Cell]) {
-  for target in throws {
-    expect season.can_throw(target)
-    season.throw(target)
-    while season.phase is :flowing { season.flow() }
-  }
+// Throws, and runs the water until morning or the end of the flood. The throw may be refused.
+pub fn play_day(edit season: Season, target: Cell) {
+  season.throw(target)
+  while season.phase is :flowing { season.flow() }
 }
 
-pub fn played(wish: Wish, plan: Str, days: Int = 20) -> Season {
-  var season = Season(wish.stretch, wish: wish)
-  play_on(edit season, throws_of(plan)[..days])
+// Plays a whole plan, or its first days, and expects every throw to be taken.
+pub fn played(stretch: Stretch, plan: Str, wish: Wish? = none, days: Int? = none) -> Season {
+  var season = Season(stretch, wish: wish)
+  throws = throws_of(plan)
+  for target in throws[..(days else throws.size)] {
+    expect season.can_throw(target)
+    play_day(edit season, target)
+  }
+
   season
 }

@@ -1,28 +1,15 @@
 import random
 import ./grid { cell_at, cell_count }
-
-fn Season.play(edit self, target: Cell) {
-  @throw(target)
-  while @phase is :flowing { @flow() }
-}
-
-fn played(stretch: Stretch, plan: fn(Int) -> Cell) -> Season {
-  var season = Season(stretch)
-  for turn in 0..mudballs { season.play(plan(turn)) }
-  season
-}
+import ./plans { one_heap, play_day, played, throws_of }
 
 // Four arrowheads of five mudballs point upstream, with room between them for sand.
-fn arrowheads(turn: Int) -> Cell {
-  (right, down) = [(0, 0), (1, -3), (1, 3), (4, -5), (4, 5)][turn % 5]
-  cell_at(14 + right + 11 * (turn / 5), 22 + down)
-}
+const arrowheads = "14: 22; 15: 19 25; 18: 17 27; 25: 22; 26: 19 25; 29: 17 27; 36: 22; 37: 19 25; 40: 17 27; 47: 22; 48: 19 25; 51: 17 27"
 
 test "a throw starts a day, and no other is taken until the next morning" {
   var season = Season(:pool)
   season.throw(cell_at(20, 22))
   season.flow()
-  season.play(cell_at(40, 22))
+  play_day(edit season, cell_at(40, 22))
   expect season.throws == [cell_at(20, 22)]
   expect (season.day, season.phase, season.mudballs_left()) == (2, :aiming, 19)
 }
@@ -57,16 +44,15 @@ test "every stretch can be won" {
 
 test "one tall heap isn't enough, and the flood wears it down" {
   set_time_limit(120s)
-  season = played(:pool, _ => cell_at(30, 22))
+  season = played(:pool, one_heap)
   expect season.outcome() == :short(240 - season.island.size)
   expect season.snapshots[84].day == 20 and season.snapshots[84].island.size > season.island.size
 }
 
 test "the island is judged only after 420 ticks of flood, which rises 40 grains and falls again" {
   set_time_limit(120s)
-  var season = Season(:pool)
-  for turn in 0..19 { season.play(arrowheads(turn)) }
-  season.throw(arrowheads(19))
+  var season = played(:pool, arrowheads, days: 19)
+  season.throw(throws_of(arrowheads)[19])
   for _ in 0..120 { season.flow() }
 
   var levels = List<Int>()
@@ -93,7 +79,7 @@ test "wherever the mud is thrown, the season ends and the water keeps a sane spe
   spread = if seed < 3 { 80 } else { 4 }
   first = rng.below(81 - spread)
   while season.phase is :aiming {
-    season.play(cell_at(first + rng.below(spread), rng.below(44)))
+    play_day(edit season, cell_at(first + rng.below(spread), rng.below(44)))
     for cell in 0..cell_count { expect season.creek.current.speed(cell) < 2.0 }
   }
 

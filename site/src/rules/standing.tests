@@ -1,6 +1,6 @@
 import ./grid { cell_at }
 import ./plans {
-  below_neck_two_short, door_joined_to_bank, door_silted_up, granting, play_on, played,
+  below_neck_two_short, door_joined_to_bank, door_silted_up, granting, play_day, played,
   stern_one_grain_under, tail_cut_off, throws_of,
 }
 import ./season { Season }
@@ -42,24 +42,24 @@ test "each wish can be granted, and its throws make the creek that they always d
   set_time_limit(2m)
   at = each(0..6)
   wish = Wish.all[at]
-  season = played(wish, granting(wish))
+  season = played(wish.stretch, granting(wish), wish: wish)
   expect season.wish_outcome() is some(:granted)
   expect season.island.size == [472, 451, 423, 434, 362, 335][at]
   expect fingerprint(season)
     == [612390347, 384531331, 947479399, 845735911, 319988899, 792687528][at]
 
-  var free = Season(wish.stretch)
-  play_on(edit free, season.throws)
+  free = played(wish.stretch, granting(wish))
   expect fingerprint(free) == fingerprint(season) and free.snapshots == season.snapshots
   expect free.wish_outcome() is none
 }
 
 // Returns how the markers stood on the morning of day 20, and the season at its end.
 fn last_morning_and_end(wish: Wish, plan: Str) -> (List<Standing>, Season) {
-  var season = played(wish, plan, days: 19)
+  var season = played(wish.stretch, plan, wish: wish, days: 19)
   expect season.wish_outcome() is none
   morning = standings(season.markers())
-  play_on(edit season, throws_of(plan)[19..])
+  play_day(edit season, throws_of(plan)[19])
+  expect season.phase is :over
   (morning, season)
 }
 
@@ -71,14 +71,14 @@ test "the flood can bring the island to a stake" {
 
 test "one stake of two isn't enough, though the other is only a grain under" {
   set_time_limit(2m)
-  season = played(:stem_to_stern, stern_one_grain_under)
+  season = played(:pool, stern_one_grain_under, wish: :stem_to_stern)
   expect season.island.size == 440 and standings(season.markers()) == [:on_island, :under_water(1)]
   expect reasons_of(season) == (none, [:under_water(1)])
 }
 
 test "a buoy that's aground spoils the wish" {
   set_time_limit(2m)
-  season = played(:front_door, door_silted_up)
+  season = played(:bend, door_silted_up, wish: :front_door)
   expect season.island.size == 310 and standings(season.markers()) == [:on_island, :aground]
   expect reasons_of(season) == (none, [:aground])
 }
@@ -100,7 +100,7 @@ test "a stake that the flood leaves on a smaller island isn't met, and both reas
 
 test "a stake on a bank isn't met" {
   set_time_limit(2m)
-  season = played(:front_door, door_joined_to_bank)
+  season = played(:bend, door_joined_to_bank, wish: :front_door)
   expect season.island.is_empty() and standings(season.markers()) == [:off_island, :afloat]
   expect reasons_of(season) == (280, [:off_island])
 }

@@ -1,5 +1,5 @@
 import ./grid { cell_count }
-import ./plans { granting, play_on, played, throws_of }
+import ./plans { granting, played, throws_of }
 import ./season { Season }
 
 fn place_of(cell: Cell) -> Text { "({column_of(cell)}, {row_of(cell)})" }
@@ -62,10 +62,9 @@ test "a season can't take a wish whose rope it has thrown inside, whether or not
     (66, 23, false),
     (66, 11, false),
   )
-  var season = Season(:pool)
-  throws = [cell_at(20, 22), cell_at(column, row), cell_at(30, 22)]
-  expect season.can_change_wish(:long_tail, yet_to_land: throws) == not is_inside
-  play_on(edit season, throws)
+  plan = "20: 22; {column}: {row}; 30: 22"
+  expect Season(:pool).can_change_wish(:long_tail, yet_to_land: throws_of(plan)) == not is_inside
+  season = played(:pool, plan)
   expect season.can_change_wish(:long_tail) == not is_inside and season.can_change_wish(none)
 }
 
@@ -91,7 +90,7 @@ test "a season that changes its wish before every tick makes the same creek, and
     }
   }
 
-  steady = played(:long_tail, granting(:long_tail))
+  steady = played(:pool, granting(:long_tail), wish: :long_tail)
   expect season.creek.silt.bed == steady.creek.silt.bed and season.snapshots == steady.snapshots
   expect season.creek.silt.afloat == steady.creek.silt.afloat
   expect season.wish == :long_tail and season.wish_outcome() is some(:granted)
