@@ -1,6 +1,6 @@
 import random
 import test_tabs { BrowserTab, becomes_true, css, wait }
-import ./helpers { aim, choose, open_game, paint_at, paint_of, pixel_of, resume, text_of, throw }
+import ./helpers { aim, calendar_of, choose, open_game, paint_at, pixel_of, resume, text_of, throw }
 import ./rules/plans { granting, played }
 
 with test_tabs
@@ -63,10 +63,11 @@ test "the keys aim and throw, and a held key throws once" {
 
 // The ledger would differ if the mudball had landed a cell away.
 fn expect_first_throw_at(tab: BrowserTab, column: Int, row: Int, area: Int) {
-  season = played(:pool, "{column}: {row}")
+  silt = played(:pool, "{column}: {row}").creek.silt
   wait(4s)
-  expect text_of(tab, "#day, #left, #area") == "Day 2 | 19 mudballs left | {area} of 240 sq ft"
-  expect tab.texts(css("#ledger dd"))[4] == season.creek.silt.bed.sum().with_commas()
+  expect calendar_of(tab) == "Day 2 | 19 mudballs left | {area} of 240 sq ft"
+  expect tab.texts(css("#ledger dd"))[4] == silt.bed.sum().with_commas()
+  expect paint_at(tab, column, row) == :mud
 }
 
 fn tab_to_the_creek(tab: BrowserTab) {
@@ -84,7 +85,6 @@ test "Space throws as Enter does, and neither does with Ctrl" {
   expect text_of(tab, "#left") == "20 mudballs left"
   tab.press("space")
   expect_first_throw_at(tab, 20, 22, 4)
-  expect paint_at(tab, 20, 22) == :mud
 }
 
 test "on a phone the arrows move the sight as the creek is shown, running downward" {
@@ -111,12 +111,12 @@ test "on a phone the creek runs downward, and a finger slides to aim" {
   tab.resize(390, 800)
   box = tab.bounding_box(css("#surface"))
   expect box.height > box.width and not tab.overflows_horizontally(css("html"))
-  (x, y) = (box.width * 18.5 / 44.0, box.height * 20.5 / 80.0)
+  (x, y) = pixel_of(tab, 20, 18)
   tab.finger_down(css("#surface"), x + 40.0, y + 60.0)
   tab.finger_move(css("#surface"), x, y)
   tab.finger_up()
   wait(1500ms)
-  expect paint_of(tab.color_at(css("#ground"), x, y)) == :mud
+  expect paint_at(tab, 20, 18) == :mud
 }
 
 test "a pinch spends no mudball" {
@@ -148,7 +148,8 @@ test "a second finger above the creek or beside it calls the throw off, in any o
   tab = open_game()
   tab.resize(390, 800)
   creek = tab.bounding_box(css("#surface"))
-  on_water = (css("#surface"), creek.width * 22.5 / 44.0, creek.height * 30.5 / 80.0)
+  (x, y) = pixel_of(tab, 30, 22)
+  on_water = (css("#surface"), x, y)
   beside = (css("main"), creek.x + creek.width + 20.0, creek.y + 100.0)
   for elsewhere in [(css("#goal"), 20.0, 8.0), beside] {
     for places in [[on_water, elsewhere], [elsewhere, on_water]] {
@@ -232,7 +233,7 @@ test "a double click on either answer throws nothing, and a click a second later
   expect text_of(tab, "#day, #left") == "Day 2 | 19 mudballs left"
   tab.click(css("#bend"))
   double_click(tab, "Give it up", gap)
-  expect text_of(tab, "#day, #left, #area") == "Day 1 | 20 mudballs left | 0 of 280 sq ft"
+  expect calendar_of(tab) == "Day 1 | 20 mudballs left | 0 of 280 sq ft"
   throw(tab, 30, 22)
   expect text_of(tab, "#left") == "19 mudballs left"
 }
@@ -332,8 +333,8 @@ test "a finger inside a rope is told why not on the creek itself, and has time t
   tab = open_game()
   tab.resize(390, 800)
   choose(tab, "The Long Tail")
-  box = tab.bounding_box(css("#surface"))
-  tab.finger_down(css("#surface"), box.width * 17.5 / 44.0, box.height * 66.5 / 80.0)
+  (x, y) = pixel_of(tab, 66, 17)
+  tab.finger_down(css("#surface"), x, y)
   expect tab.bounding_box(css(".rope-warning")).overlaps(tab.bounding_box(css("#surface")))
   tab.finger_up()
   wait(2s)

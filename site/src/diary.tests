@@ -1,7 +1,10 @@
 import json
 import random
 import test_tabs { BrowserTab, becomes_true, css, wait }
-import ./helpers { aim, open_game, return_to, text_of, throw, throw_each }
+import ./helpers {
+  aim, calendar_of, chosen_stretch, chosen_wish, is_asking, open_game, return_to, store_season,
+  stored_season, text_of, throw, throw_each, wait_until_back,
+}
 import ./rules/grid { cell_at }
 import ./rules/plans { throws_of }
 
@@ -10,13 +13,11 @@ with test_tabs
 const day_8 = "Day 8 | 13 mudballs left | 99 of 240 sq ft"
 const day_4 = "Day 4 | 17 mudballs left | 29 of 240 sq ft"
 
-fn is_asking(tab: BrowserTab) -> Bool { tab.is_visible("Give up this season?") }
-
 // Leaves a second for the player to see it, too.
 fn expect_morning(tab: BrowserTab, calendar: Str) {
-  expect becomes_true(6s, () => not tab.is_visible("Bringing back your season…"))
+  wait_until_back(tab)
   wait(1s)
-  expect text_of(tab, "#day, #left, #area") == calendar
+  expect calendar_of(tab) == calendar
 }
 
 fn play_in_another_tab(plan: Str) {
@@ -87,10 +88,8 @@ test "a page that can't save keeps its own season when the player returns to it"
   expect_morning(tab, day_4)
 }
 
-// A page that's frozen, or in the back/forward cache, isn't told of a save.
 fn save_unheard(tab: BrowserTab, plan: Str) {
-  saved = json.encode(Diary { throws: throws_of(plan) })
-  tab.store(:local, "mudballs.latest_season", saved, is_heard: false)
+  store_season(tab, json.encode(Diary { throws: throws_of(plan) }), is_heard: false)
 }
 
 test "a yes to a question about an older season gives up nothing" {
@@ -114,7 +113,7 @@ test "a button on an old page acts on the kept season, even if that's on another
   tab = open_game()
   throw(tab, 30, 22)
   saved = Diary { stretch: :bend, wish: :front_door, throws: [cell_at(20, 22)] }
-  tab.store(:local, "mudballs.latest_season", json.encode(saved), is_heard: false)
+  store_season(tab, json.encode(saved), is_heard: false)
   tab.click(button)
   expect is_asking(tab) and not tab.has_text(css("dialog"), "rope")
   tab.click("Give it up")
@@ -157,11 +156,11 @@ test "a page that couldn't save drops neither its own throws nor another page's"
   throw_each(tab, "17: 15 18")
   tab.set_storage_full(false)
   play_in_another_tab("30: 22")
-  saved = tab.stored(:local, "mudballs.latest_season")
+  saved = stored_season(tab)
   return_to(tab)
   throw_each(tab, "17: 21")
   expect_morning(tab, day_4)
-  expect saved is not none and tab.stored(:local, "mudballs.latest_season") == saved
+  expect saved is not none and stored_season(tab) == saved
 }
 
 test "a reload loses the throws that couldn't be saved, and no others" {
@@ -189,8 +188,7 @@ test "a season is saved under the key and in the words that it always has been" 
   tab.click(css("#bend"))
   tab.click("The Front Door")
   throw_each(tab, "20: 22")
-  expect tab.stored(:local, "mudballs.latest_season")
-    == `{"reach":"bend","wish":"front_door","throws":[1780]}`
+  expect stored_season(tab) == `{"reach":"bend","wish":"front_door","throws":[1780]}`
 }
 
 test "a page saves its whole season once there's room, or after the saved one is lost" {
@@ -199,8 +197,8 @@ test "a page saves its whole season once there's room, or after the saved one is
   throw_each(tab, "17: 15")
   match each("full", "erased", "garbled") {
     "full" => tab.set_storage_full(true)
-    "erased" => tab.store(:local, "mudballs.latest_season", none)
-    else => tab.store(:local, "mudballs.latest_season", "mud")
+    "erased" => store_season(tab, none)
+    else => store_season(tab, "mud")
   }
 
   throw_each(tab, "17: 18")
@@ -277,10 +275,10 @@ test "whatever is done in whichever page, they play one season, and lose no thro
     visit.act(edit kept, edit rng)
     visit.seen = kept
     tab = visit.tab
-    saved = tab.stored(:local, "mudballs.latest_season") else json.encode(Diary {})
+    saved = stored_season(tab) else json.encode(Diary {})
     expect json.decode<Diary>(saved) == kept and not is_asking(tab)
     expect text_of(tab, "#left") == "{20 - kept.throws.size} mudballs left"
-    expect text_of(tab, ".stretches [aria-pressed=true] strong") == kept.stretch.title
-    expect text_of(tab, ".wishes [aria-pressed=true]") == (kept.wish?.title else "Free play")
+    expect chosen_stretch(tab) == kept.stretch.title
+    expect chosen_wish(tab) == (kept.wish?.title else "Free play")
   }
 }

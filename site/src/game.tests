@@ -1,18 +1,15 @@
 import json
 import random
-import test_tabs { BrowserTab, becomes_true, css, wait }
-import ./helpers { choose, open_game, paint_at, return_to, text_of, throw, throw_each }
+import test_tabs { BrowserTab, css, wait }
+import ./helpers {
+  catching_up, choose, chosen_stretch, chosen_wish, open_game, paint_at, return_to, store_season,
+  text_of, throw, throw_each, wait_until_back,
+}
 import ./rules/grid { cell_at, column_of, row_of }
 import ./rules/plans { granting, in_pairs, play_day, played, stern_one_grain_under, throws_of }
 import ./rules/stretches { Stretch }
 
 with test_tabs
-
-const catching_up = "Bringing back your season…"
-
-fn wait_until_back(tab: BrowserTab) {
-  expect becomes_true(6s, () => not tab.is_visible(catching_up))
-}
 
 test "a season that's under way outlasts a reload" {
   tab = open_game()
@@ -55,8 +52,8 @@ fn Sitting.wish_for(edit self, wish: Wish) {
 fn Sitting.expect_shown(self) {
   wait_until_back(@tab)
   silt = @season.creek.silt
-  expect text_of(@tab, ".stretches [aria-pressed=true] strong") == @season.creek.stretch.title
-  expect text_of(@tab, ".wishes [aria-pressed=true]") == (@season.wish?.title else "Free play")
+  expect chosen_stretch(@tab) == @season.creek.stretch.title
+  expect chosen_wish(@tab) == (@season.wish?.title else "Free play")
   expect text_of(@tab, "#day") == "Day {@season.throws.size + 1}"
   expect @tab.texts(css("#ledger dd"))[4..7]
     == [silt.bed.sum(), silt.afloat.sum(), silt.washed_out].map(grains => grains.with_commas())
@@ -161,7 +158,7 @@ test "a season comes back with its wish, and its ropes" {
 
 test "a season that was saved before there were wishes opens as free play" {
   saved = played(:bend, "64: 17; 8: 26")
-  open_game().store(:local, "mudballs.latest_season", `{"reach":"bend","throws":[1424,2088]}`)
+  store_season(open_game(), `{"reach":"bend","throws":[1424,2088]}`)
   Sitting { tab: open_game(), season: saved }.expect_shown()
 }
 
@@ -177,7 +174,7 @@ test "a saved season that makes no sense gives way to a fresh one" {
     `{"reach": "pool", "wish": "in_neck", "throws": [1790]}`,
     "\{\"reach\": \"pool\", \"throws\": [{List.filled(21, "1790").join(", ")}]}",
   )
-  open_game().store(:local, "mudballs.latest_season", saved)
+  store_season(open_game(), saved)
   Sitting { tab: open_game(), season: Season(:pool) }.expect_shown()
 }
 
@@ -221,7 +218,7 @@ test "a season that has ended can't be judged by another wish while it's being b
   set_time_limit(2m)
   tab = open_game()
   saved = Diary { throws: throws_of(granting(:long_tail)) }
-  tab.store(:local, "mudballs.latest_season", json.encode(saved))
+  store_season(tab, json.encode(saved))
   tab.reload()
   tab.click("The Long Tail")
   expect text_of(tab, ".invitation") == catching_up
@@ -234,7 +231,7 @@ test "a season that has ended can't be judged by another wish while it's being b
 fn halfway_back(first_column: Int = 20) -> Sitting {
   saved = played(:pool, List.filled_by(16, turn => "{first_column + turn}: 22").join("; "))
   tab = open_game()
-  tab.store(:local, "mudballs.latest_season", json.encode(Diary { throws: saved.throws }))
+  store_season(tab, json.encode(Diary { throws: saved.throws }))
   tab.reload()
   expect tab.is_visible(catching_up)
   Sitting { tab, season: saved }

@@ -1,9 +1,15 @@
+// What the page tests share. rules/plans.tests has the plans of throws.
 import json
 import test_tabs { BrowserTab, TestColor, becomes_true, css, open_tab, wait }
 import ./diary { Diary }
 import ./rules/grid { column_of, row_of }
 import ./rules/plans { throws_of }
 import ./rules/wishes { Wish }
+
+// Players' browsers hold this key, so it's spelled out here and not taken from the code.
+const season_key = "mudballs.latest_season"
+
+pub const catching_up = "Bringing back your season…"
 
 // Frames are costly to paint without a GPU, so these tests take few.
 pub fn open_game() -> BrowserTab {
@@ -25,10 +31,15 @@ pub fn choose(tab: BrowserTab, button: Str) {
   wait(500ms)
 }
 
-// Where the middle of a cell is on a creek that runs from left to right.
+// Where the middle of a cell is on the creek, which runs down a phone that's held upright.
 pub fn pixel_of(tab: BrowserTab, column: Int, row: Int) -> (F64, F64) {
   box = tab.bounding_box(css("#surface"))
-  ((F64(column) + 0.5) * box.width / 80.0, (F64(row) + 0.5) * box.height / 44.0)
+  (along, across) = (F64(column) + 0.5, F64(row) + 0.5)
+  if box.height > box.width {
+    (across * box.width / 44.0, along * box.height / 80.0)
+  } else {
+    (along * box.width / 80.0, across * box.height / 44.0)
+  }
 }
 
 pub fn aim(tab: BrowserTab, column: Int, row: Int) {
@@ -70,6 +81,15 @@ pub fn has_stake(tab: BrowserTab, column: Int, row: Int) -> Bool {
 
 pub fn text_of(tab: BrowserTab, selector: Str) -> Text { tab.texts(css(selector)).join(" | ") }
 
+pub fn calendar_of(tab: BrowserTab) -> Text { text_of(tab, "#day, #left, #area") }
+pub fn chosen_wish(tab: BrowserTab) -> Text { text_of(tab, ".wishes [aria-pressed=true]") }
+
+pub fn chosen_stretch(tab: BrowserTab) -> Text {
+  text_of(tab, ".stretches [aria-pressed=true] strong")
+}
+
+pub fn is_asking(tab: BrowserTab) -> Bool { tab.is_visible("Give up this season?") }
+
 // Returns on the morning after the last throw, or as the flood begins.
 pub fn throw_each(tab: BrowserTab, plan: Str) {
   if tab.attribute("Fast-forward", "aria-pressed") == "false" { choose(tab, "Fast-forward") }
@@ -79,10 +99,21 @@ pub fn throw_each(tab: BrowserTab, plan: Str) {
   }
 }
 
+pub fn stored_season(tab: BrowserTab) -> Text? { tab.stored(:local, season_key) }
+
+// Saves as another page would. One that's frozen, or in the back/forward cache, doesn't hear of it.
+pub fn store_season(tab: BrowserTab, saved: Str?, is_heard: Bool = true) {
+  tab.store(:local, season_key, saved, is_heard: is_heard)
+}
+
+pub fn wait_until_back(tab: BrowserTab) {
+  expect becomes_true(6s, () => not tab.is_visible(catching_up))
+}
+
 // Opens a season as if it had been saved after this many days, which is quicker than playing it.
 pub fn resume(tab: BrowserTab, wish: Wish, plan: Str, days: Int = 20) {
   saved = Diary { stretch: wish.stretch, wish, throws: throws_of(plan)[..days] }
-  tab.store(:local, "mudballs.latest_season", json.encode(saved))
+  store_season(tab, json.encode(saved))
   tab.reload()
-  expect becomes_true(6s, () => not tab.is_visible("Bringing back your season…"))
+  wait_until_back(tab)
 }

@@ -75,10 +75,9 @@ test "the fourth day's rain darkens the sky and muddies the water" {
 // The color this many cells to the right of a cell's middle and above it, on the screen.
 fn color_near(tab: BrowserTab, cell: Cell, right: F64, up: F64) -> TestColor {
   box = tab.bounding_box(css("#surface"))
-  (along, across) = (F64(column_of(cell)) + 0.5, F64(row_of(cell)) + 0.5)
-  (x, y) = if box.height > box.width { (across, along) } else { (along, across) }
   scale = max(box.width, box.height) / 80.0
-  tab.color_at(css("#surface"), (x + right) * scale, (y - up) * scale)
+  (x, y) = pixel_of(tab, column_of(cell), row_of(cell))
+  tab.color_at(css("#surface"), x + right * scale, y - up * scale)
 }
 
 // A buoy rocks, so its pennant's white tick can pass over any one point of the green cloth.
@@ -182,7 +181,7 @@ test "on a small phone, the legend hides no stake" {
     tab.click(wish.title)
     (creek, legend) = (tab.bounding_box(css("#surface")), tab.bounding_box(css(".legend")))
     for stake in wish.stakes {
-      y = creek.y + creek.height * (F64(column_of(stake)) + 0.5) / 80.0
+      y = creek.y + pixel_of(tab, column_of(stake), row_of(stake)).1
       expect y < legend.y or y > legend.y + legend.height
     }
   }

@@ -1,5 +1,5 @@
 import test_tabs { css, wait }
-import ../helpers { open_game, paint_at, text_of, throw }
+import ../helpers { chosen_stretch, open_game, paint_at, text_of, throw }
 
 with test_tabs
 
@@ -9,7 +9,7 @@ test "another stretch has its own banks and its own goal" {
   tab.click(css("#narrows"))
   wait(500ms)
   expect paint_at(tab, 38, 10) == :grass and text_of(tab, "#area") == "0 of 300 sq ft"
-  expect text_of(tab, ".stretches [aria-pressed=true] strong") == "Mink Narrows"
+  expect chosen_stretch(tab) == "Mink Narrows"
 }
 
 test "a season that has begun is only given up after asking" {

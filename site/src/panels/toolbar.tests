@@ -1,5 +1,5 @@
 import test_tabs { BrowserTab, wait }
-import ../helpers { choose, open_game, text_of, throw }
+import ../helpers { calendar_of, choose, is_asking, open_game, text_of, throw }
 
 with test_tabs
 
@@ -16,10 +16,10 @@ test "the switches outlast a season but not a reload, and Escape keeps the seaso
   throw(tab, 30, 22)
   wait(2s)
   tab.click("Start over")
-  expect tab.is_visible("Give up this season?")
+  expect is_asking(tab)
   tab.press("escape")
-  expect not tab.is_visible("Give up this season?")
-  expect text_of(tab, "#day, #left, #area") == "Day 2 | 19 mudballs left | 6 of 240 sq ft"
+  expect not is_asking(tab)
+  expect calendar_of(tab) == "Day 2 | 19 mudballs left | 6 of 240 sq ft"
 
   tab.click("Start over")
   tab.click("Give it up")

@@ -1,6 +1,8 @@
 import math { pi, tau }
 import test_tabs { BrowserTab, TestColor, css, wait }
-import ../helpers { choose, color_of, open_game, paint_at, resume, text_of, throw, throw_each }
+import ../helpers {
+  choose, chosen_wish, color_of, open_game, paint_at, resume, text_of, throw, throw_each,
+}
 import ../rules/grid { Cell, cell_count, column_of, row_of }
 import ../rules/plans {
   below_neck_two_short, door_joined_to_bank, door_silted_up, granting, in_pairs, one_heap, played,
@@ -172,7 +174,7 @@ test "a granted wish is announced, and leads on to the next in the table" {
   expect text_of(tab, ".verdict button") == "Play again | Next wish: Against the Stream"
   tab.click("Next wish: Against the Stream")
   expect text_of(tab, "header [aria-pressed=true] strong") == "Heron Bend"
-  expect text_of(tab, ".wishes [aria-pressed=true]") == "Against the Stream"
+  expect chosen_wish(tab) == "Against the Stream"
   expect text_of(tab, "#left") == "20 mudballs left"
 }
 
@@ -184,7 +186,7 @@ test "the last wish has no next, and playing again keeps it" {
   expect text_of(tab, "#area") == "335 of 300 sq ft"
     and text_of(tab, ".verdict button") == "Play again"
   tab.click("Play again")
-  expect text_of(tab, ".wishes [aria-pressed=true]") == "In the Neck"
+  expect chosen_wish(tab) == "In the Neck"
   expect text_of(tab, "#left") == "20 mudballs left"
 }
 

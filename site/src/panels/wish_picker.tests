@@ -1,33 +1,32 @@
 import test_tabs { BrowserTab, becomes_true, css, wait }
-import ../helpers { choose, has_stake, open_game, resume, text_of, throw, throw_each }
+import ../helpers {
+  calendar_of, choose, chosen_wish, has_stake, is_asking, open_game, resume, store_season, text_of,
+  throw, throw_each,
+}
 import ../rules/plans { door_silted_up, granting, stern_one_grain_under, tail_cut_off }
 
 with test_tabs
 
-fn chosen(tab: BrowserTab) -> Text { text_of(tab, ".wishes [aria-pressed=true]") }
-
 test "each stretch starts in free play, and offers its own two wishes" {
   tab = open_game()
   expect text_of(tab, ".wishes button") == "Free play | The Long Tail | Stem to Stern"
-  expect chosen(tab) == "Free play"
+  expect chosen_wish(tab) == "Free play"
   tab.click("Stem to Stern")
-  expect chosen(tab) == "Stem to Stern"
+  expect chosen_wish(tab) == "Stem to Stern"
   expect text_of(tab, "#goal") == "Reach both stakes with one island."
   expect text_of(tab, "#advice").starts_with("I wish for one long island")
   tab.click(css("#pool"))
-  expect chosen(tab) == "Stem to Stern"
+  expect chosen_wish(tab) == "Stem to Stern"
 
   tab.click(css("#bend"))
   expect text_of(tab, ".wishes button") == "Free play | Against the Stream | The Front Door"
-  expect chosen(tab) == "Free play"
+  expect chosen_wish(tab) == "Free play"
   tab.press_in("The Front Door", "enter")
   expect text_of(tab, "#goal") == "Reach the stake, and keep the buoy afloat."
   tab.click(css("#narrows"))
   expect text_of(tab, ".wishes button") == "Free play | Below the Neck | In the Neck"
-  expect chosen(tab) == "Free play"
+  expect chosen_wish(tab) == "Free play"
 }
-
-fn is_asking(tab: BrowserTab) -> Bool { tab.is_visible("Give up this season?") }
 
 test "running water runs on under another wish, whose ropes then hold, and starting over keeps it" {
   tab = open_game()
@@ -37,7 +36,7 @@ test "running water runs on under another wish, whose ropes then hold, and start
   tab.click("The Long Tail")
   tab.click("Stem to Stern")
   expect not is_asking(tab) and text_of(tab, "#day") == "Day 1"
-  expect chosen(tab) == "Stem to Stern" and text_of(tab, "#left") == "19 mudballs left"
+  expect chosen_wish(tab) == "Stem to Stern" and text_of(tab, "#left") == "19 mudballs left"
   expect text_of(tab, "#goal") == "Reach both stakes with one island."
   expect text_of(tab, "#standing strong") == "Upstream stake: | Downstream stake:"
   wait(3s)
@@ -46,12 +45,12 @@ test "running water runs on under another wish, whose ropes then hold, and start
 
   tab.click("Start over")
   choose(tab, "Give it up")
-  expect chosen(tab) == "Stem to Stern" and text_of(tab, "#left") == "20 mudballs left"
+  expect chosen_wish(tab) == "Stem to Stern" and text_of(tab, "#left") == "20 mudballs left"
   throw(tab, 30, 22)
   tab.click("Free play")
   wait(4s)
   throw(tab, 66, 17)
-  expect chosen(tab) == "Free play" and text_of(tab, "#left") == "18 mudballs left"
+  expect chosen_wish(tab) == "Free play" and text_of(tab, "#left") == "18 mudballs left"
 }
 
 test "a mudball that's in the air when the wish changes still lands, and its day runs" {
@@ -81,14 +80,14 @@ test "a season that has thrown inside a wish's rope is only given up for it afte
   expect is_asking(tab) and tab.has_text(css("dialog"), "where that wish has a rope")
   tab.click("Keep playing")
   wait(4s)
-  expect chosen(tab) == "Free play" and text_of(tab, "#day") == "Day 2"
+  expect chosen_wish(tab) == "Free play" and text_of(tab, "#day") == "Day 2"
 
   // This wish's rope begins two columns farther down.
   tab.click("Stem to Stern")
-  expect chosen(tab) == "Stem to Stern" and text_of(tab, "#left") == "19 mudballs left"
+  expect chosen_wish(tab) == "Stem to Stern" and text_of(tab, "#left") == "19 mudballs left"
   tab.click("The Long Tail")
   tab.click("Give it up")
-  expect chosen(tab) == "The Long Tail" and text_of(tab, "#left") == "20 mudballs left"
+  expect chosen_wish(tab) == "The Long Tail" and text_of(tab, "#left") == "20 mudballs left"
 }
 
 fn is_explaining(tab: BrowserTab) -> Bool { text_of(tab, "#advice").starts_with("I wish for") }
@@ -148,14 +147,12 @@ test "a flood that ends in a page that has fallen behind marks nothing" {
   tab = open_game()
   resume(tab, :long_tail, granting(:long_tail), days: 19)
   throw_each(tab, "56: 25")
-  tab.store(:local, "mudballs.latest_season", `{"reach": "bend"}`)
+  store_season(tab, `{"reach": "bend"}`)
   expect_verdict(tab, "The wish is granted!", 472)
   expect marked(tab) == "" and text_of(tab, "#pool small") == "Wide and gentle"
   tab.click("Pause")
   expect calendar_of(tab) == "Day 1 | 20 mudballs left | 0 of 280 sq ft"
 }
-
-fn calendar_of(tab: BrowserTab) -> Text { text_of(tab, "#day, #left, #area") }
 
 fn expect_verdict(tab: BrowserTab, headline: Str, area: Int) {
   expect becomes_true(5s, () => tab.count(css("#verdict")) == 1)
@@ -179,7 +176,7 @@ test "free play carries on as a wish, which is granted, marked and played again"
   expect_verdict(tab, "The wish is granted!", 472)
   expect marked(tab) == "The Long Tail"
   tab.click("Play again")
-  expect chosen(tab) == "The Long Tail" and text_of(tab, "#left") == "20 mudballs left"
+  expect chosen_wish(tab) == "The Long Tail" and text_of(tab, "#left") == "20 mudballs left"
 }
 
 test "a wish that's taken on the last morning is the only one that's judged, or in the time-lapse" {
@@ -213,7 +210,7 @@ test "a season that has changed its wish twice comes back with the last" {
   tab.click("Stem to Stern")
   tab.reload()
   expect becomes_true(6s, () => text_of(tab, "#day") == "Day 11")
-  expect chosen(tab) == "Stem to Stern" and text_of(tab, "#area") == "219 of 240 sq ft"
+  expect chosen_wish(tab) == "Stem to Stern" and text_of(tab, "#area") == "219 of 240 sq ft"
   expect text_of(tab, "#standing li")
     == "Upstream stake: 9 grains under water | Downstream stake: 63 grains under water"
 
@@ -239,7 +236,7 @@ test "after the verdict, a wish starts a new season, and the old one doesn't ear
   throw_each(tab, granting(:long_tail))
   expect_verdict(tab, "The muskrat has a home!", 472)
   tab.click("The Long Tail")
-  expect chosen(tab) == "The Long Tail" and marked(tab) == ""
+  expect chosen_wish(tab) == "The Long Tail" and marked(tab) == ""
   expect calendar_of(tab) == "Day 1 | 20 mudballs left | 0 of 240 sq ft"
   expect text_of(tab, "#pool small") == "Best: 472 sq ft"
 }
@@ -253,6 +250,6 @@ test "another stretch still asks first, and keeping on leaves the season as it w
   tab.click(css("#bend"))
   expect is_asking(tab) and not tab.has_text(css("dialog"), "rope")
   tab.click("Keep playing")
-  expect chosen(tab) == "Stem to Stern" and text_of(tab, "#left") == "19 mudballs left"
+  expect chosen_wish(tab) == "Stem to Stern" and text_of(tab, "#left") == "19 mudballs left"
   expect tab.screen() == before
 }
