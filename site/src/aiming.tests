@@ -1,7 +1,9 @@
 import random
-import test_tabs { BrowserTab, becomes_true, css, wait }
-import ./helpers { aim, calendar_of, choose, open_game, paint_at, pixel_of, resume, text_of, throw }
-import ./rules/plans { granting, played }
+import test_tabs { BrowserTab, css, wait }
+import ./helpers {
+  aim, calendar_of, choose, open_game, paint_at, pixel_of, tab_to_the_creek, text_of, throw,
+}
+import ./rules/plans { played }
 
 with test_tabs
 
@@ -70,14 +72,6 @@ fn expect_first_throw_at(tab: BrowserTab, column: Int, row: Int, area: Int) {
   expect paint_at(tab, column, row) == :mud
 }
 
-fn tab_to_the_creek(tab: BrowserTab) {
-  for _ in 0..10 {
-    if not tab.is_focused(css("#surface")) { tab.press("tab") }
-  }
-
-  expect tab.is_focused(css("#surface"))
-}
-
 test "Space throws as Enter does, and neither does with Ctrl" {
   tab = open_game()
   tab_to_the_creek(tab)
@@ -94,16 +88,6 @@ test "on a phone the arrows move the sight as the creek is shown, running downwa
   tab_to_the_creek(tab)
   for key in ["enter", "shift+down", "shift+down", "left", "enter"] { tab.press(key) }
   expect_first_throw_at(tab, 30, 21, 6)
-}
-
-test "a key throws within half a second of a click on a button" {
-  tab = open_game()
-  tab_to_the_creek(tab)
-  tab.press("enter")
-  tab.click("Show the current")
-  wait(100ms)
-  tab.press_in(css("#surface"), "enter")
-  expect text_of(tab, "#left") == "19 mudballs left"
 }
 
 test "on a phone the creek runs downward, and a finger slides to aim" {
@@ -208,82 +192,6 @@ test "a touch spends a mudball exactly when it's made with one finger, wherever 
     }
 
     expect text_of(tab, "#left") == "{left} mudballs left"
-  }
-}
-
-// Clicks a button that lies over the creek, and clicks again without moving.
-fn double_click(tab: BrowserTab, button: Str, gap: Duration) {
-  expect tab.bounding_box(button).overlaps(tab.bounding_box(css("#surface")))
-  tab.click(button)
-  wait(gap)
-  tab.pointer_down()
-  tab.pointer_up()
-  wait(1s)
-}
-
-test "a double click on either answer throws nothing, and a click a second later counts" {
-  set_time_limit(2m)
-  gap = each(80ms, 200ms)
-  tab = open_game()
-  choose(tab, "Stem to Stern")
-  throw(tab, 30, 22)
-  wait(4s)
-  tab.click(css("#bend"))
-  double_click(tab, "Keep playing", gap)
-  expect text_of(tab, "#day, #left") == "Day 2 | 19 mudballs left"
-  tab.click(css("#bend"))
-  double_click(tab, "Give it up", gap)
-  expect calendar_of(tab) == "Day 1 | 20 mudballs left | 0 of 280 sq ft"
-  throw(tab, 30, 22)
-  expect text_of(tab, "#left") == "19 mudballs left"
-}
-
-fn press_on_water(tab: BrowserTab, by_finger: Bool, edit rng: random.Rng, held_for: Duration = 0s) {
-  (x, y) = pixel_of(tab, 16 + rng.below(18), 20 + rng.below(5))
-  if by_finger {
-    tab.finger_down(css("#surface"), x, y)
-  } else {
-    tab.point_at(css("#surface"), x, y)
-    tab.pointer_down()
-  }
-
-  wait(held_for)
-  if by_finger { tab.finger_up() } else { tab.pointer_up() }
-}
-
-// The second press is put on the water, wherever the button was, so that no layout can hide a slip.
-test "the second half of a double click or tap throws nothing, whichever button had the first" {
-  set_time_limit(10m)
-  by_finger = each(false, true)
-  var rng = random.new(if by_finger { 1 } else { 0 })
-  tab = open_game()
-  resume(tab, :long_tail, granting(:long_tail))
-  rounds: List<List<Text>> = [
-    [if by_finger { "Next wish: Stem to Stern" } else { "Play again" }],
-    ["Fast-forward"],
-    ["Show the current"],
-    ["Sound"],
-    ["Free play"],
-    ["Start over", "Keep playing"],
-    ["Start over", "Give it up"],
-    [css("#narrows"), "Give it up"],
-    ["In the Neck"],
-  ]
-
-  for buttons in rounds {
-    for button in buttons {
-      wait(1s)
-      if by_finger { tab.tap(button) } else { tab.click(button) }
-    }
-
-    left = text_of(tab, "#left")
-    wait(Duration.from_ms(rng.below(400)))
-    press_on_water(tab, by_finger, edit rng, held_for: 1s * rng.below(2))
-    expect text_of(tab, "#left") == left
-    wait(600ms)
-    press_on_water(tab, by_finger, edit rng)
-    expect text_of(tab, "#left") != left
-    expect becomes_true(5s, () => tab.count(css("#surface.ready")) == 1)
   }
 }
 

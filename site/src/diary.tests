@@ -1,166 +1,149 @@
-import json
+// How a season is saved and brought back. other_pages.tests has what happens between two pages.
 import random
-import test_tabs { BrowserTab, becomes_true, css, wait }
+import test_tabs { css, wait }
 import ./helpers {
-  aim, calendar_of, chosen_stretch, chosen_wish, is_asking, open_game, return_to, store_season,
+  catching_up, choose, day_4, expect_morning, open_game, paint_at, save_unheard, store_season,
   stored_season, text_of, throw, throw_each, wait_until_back,
 }
-import ./rules/grid { cell_at }
-import ./rules/plans { throws_of }
+import ./rules/grid { column_of, row_of }
+import ./rules/plans { in_pairs, played, stern_one_grain_under, throws_of }
+import ./rules/season { Season }
+import ./sitting { Sitting, halfway_back }
 
 with test_tabs
 
-const day_8 = "Day 8 | 13 mudballs left | 99 of 240 sq ft"
-const day_4 = "Day 4 | 17 mudballs left | 29 of 240 sq ft"
-
-// Leaves a second for the player to see it, too.
-fn expect_morning(tab: BrowserTab, calendar: Str) {
-  wait_until_back(tab)
-  wait(1s)
-  expect calendar_of(tab) == calendar
-}
-
-fn play_in_another_tab(plan: Str) {
-  other = open_game()
-  wait(1s)
-  throw_each(other, plan)
-  other.close()
-}
-
-test "going back to an earlier visit shows the newer season, and plays on from it" {
-  set_time_limit(5m)
+test "a season that's under way outlasts a reload" {
   tab = open_game()
-  throw_each(tab, "17: 15 18")
-  tab.visit("/?from=another-site")
-  wait(1s)
-  throw_each(tab, "17: 21 24 27; 30: 14 17")
-  tab.back()
-  expect_morning(tab, day_8)
+  choose(tab, css("#bend"))
+  throw(tab, 30, 22)
+  wait(4s)
+  ledger = text_of(tab, "#ledger dd")
   tab.reload()
-  expect_morning(tab, day_8)
-  throw_each(tab, "30: 20")
-  tab.close()
-  expect_morning(open_game(), "Day 9 | 12 mudballs left | 121 of 240 sq ft")
+  wait(500ms)
+  expect text_of(tab, "#left") == "19 mudballs left" and text_of(tab, "#day") == "Day 2"
+  expect text_of(tab, "#ledger dd") == ledger and paint_at(tab, 30, 22) == :mud
 }
 
-test "a wish that's chosen in an untouched tab carries on the season that was played in another" {
+test "whatever was played, and whenever the player left, they come back to that season" {
   set_time_limit(5m)
-  first = open_game()
-  play_in_another_tab("17: 15 18 21 24 27; 30: 14 17")
-  first.click("The Long Tail")
-  expect not is_asking(first)
-  for tab in [first, open_game()] {
-    expect_morning(tab, day_8)
-    expect text_of(tab, "#standing li") == "Stake: 65 grains under water"
+  var rng = random.new(each(0..3))
+  var sitting = Sitting { tab: open_game(), season: Season(:pool) }
+  for _ in 0..8 {
+    if rng.below(4) == 0 {
+      sitting.start_on(Stretch.all[rng.below(3)])
+    } else {
+      sitting.lob(rng.below(80), 6 + rng.below(32))
+    }
+
+    // The mudball is still in the air, or the day is running, or it's the next morning.
+    wait([0s, 1500ms, 4500ms][rng.below(3)])
+    if rng.below(2) == 0 {
+      sitting.tab.reload()
+    } else {
+      sitting.tab.close()
+      sitting.tab = open_game()
+    }
+
+    sitting.expect_shown()
   }
 }
 
-test "an untouched tab asks before it gives up the season that was played in another" {
+test "a player who leaves during the flood, or after it, gets the verdict, record and time-lapse" {
   set_time_limit(5m)
-  first = open_game()
-  play_in_another_tab("17: 15 18 21 24 27; 30: 14 17")
-  first.click(css("#bend"))
-  expect is_asking(first)
-  first.click("Keep playing")
-  expect_morning(open_game(), day_8)
-}
-
-test "a question about a season that has since moved on is withdrawn" {
-  set_time_limit(5m)
-  first = open_game()
-  throw_each(first, "17: 15 18")
-  first.click("Start over")
-  first.hide()
-  play_in_another_tab("17: 21")
-  first.show()
-  expect not is_asking(first)
-  expect_morning(first, day_4)
-}
-
-test "a page that can't save keeps its own season when the player returns to it" {
-  set_time_limit(5m)
+  expected = played(:pool, in_pairs)
   tab = open_game()
-  throw_each(tab, "17: 15 18")
-  tab.set_storage_full(true)
-  throw_each(tab, "17: 21")
-  expect tab.has_text(css("body"), "couldn't be saved")
-  return_to(tab)
-  expect_morning(tab, day_4)
+  throw_each(tab, in_pairs)
+  expect text_of(tab, "#day") == "The flood"
+  for _ in 0..2 {
+    tab.reload()
+    wait_until_back(tab)
+    expect text_of(tab, "#verdict h2") == "The muskrat has a home!" and tab.is_visible("Pause")
+    expect text_of(tab, "#pool small") == "Best: {expected.island.size} sq ft"
+    tab.type("Time-lapse", "40")
+    expect text_of(tab, "#moment") == "Day 10 {expected.snapshots[40].island.size} sq ft"
+  }
+
+  tab.click("On to Heron Bend")
+  tab.reload()
+  expect text_of(tab, "#left") == "20 mudballs left" and text_of(tab, "#area") == "0 of 280 sq ft"
 }
 
-fn save_unheard(tab: BrowserTab, plan: Str) {
-  store_season(tab, json.encode(Diary { throws: throws_of(plan) }), is_heard: false)
+test "a season comes back with its wish, and its ropes" {
+  set_time_limit(5m)
+  var sitting = Sitting { tab: open_game(), season: Season(:pool) }
+  sitting.wish_for(:stem_to_stern)
+  sitting.tab.reload()
+  sitting.expect_shown()
+  for target in throws_of(stern_one_grain_under)[..7] {
+    sitting.lob(column_of(target), row_of(target))
+    wait(4500ms)
+  }
+
+  standing = text_of(sitting.tab, "#standing li")
+  sitting.tab.reload()
+  sitting.expect_shown()
+  expect text_of(sitting.tab, "#standing li") == standing and standing.starts_with("Upstream stake")
+  throw(sitting.tab, 68, 19)
+  expect text_of(sitting.tab, "#day") == "Day 8"
+  expect text_of(sitting.tab, "#left") == "13 mudballs left"
 }
 
-test "a yes to a question about an older season gives up nothing" {
+test "while a season is being brought back, a throw is ignored and a reload loses nothing" {
   set_time_limit(2m)
+  sitting = halfway_back()
+  throw(sitting.tab, 60, 22)
+  expect text_of(sitting.tab, "#left") == "4 mudballs left" and sitting.tab.is_visible(catching_up)
+  sitting.tab.reload()
+  sitting.expect_shown()
+}
+
+// Players' browsers hold this text, so it's spelled out here and not built from the code's names.
+test "a season is saved under the key and in the words that it always has been" {
   tab = open_game()
-  throw_each(tab, "17: 15")
-  tab.click("Start over")
-  save_unheard(tab, "17: 15 18 21")
-  tab.click("Give it up")
-  expect_morning(tab, day_4)
+  tab.click(css("#bend"))
+  tab.click("The Front Door")
+  throw_each(tab, "20: 22")
+  expect stored_season(tab) == `{"reach":"bend","wish":"front_door","throws":[1780]}`
 }
 
-test "a button on an old page acts on the kept season, even if that's on another stretch" {
+test "a season that was saved before there were wishes opens as free play" {
+  saved = played(:bend, "64: 17; 8: 26")
+  store_season(open_game(), `{"reach":"bend","throws":[1424,2088]}`)
+  Sitting { tab: open_game(), season: saved }.expect_shown()
+}
+
+test "a saved season that makes no sense gives way to a fresh one" {
   set_time_limit(2m)
-  (button, chosen) = each(
-    ("Start over", "Heron Bend | The Front Door"),
-    ("The Long Tail", "Cattail Pool | The Long Tail"),
-    (css("#pool"), "Cattail Pool | Free play"),
+  saved = each(
+    "mud",
+    `{"reach": "sea", "throws": [1790]}`,
+    `{"reach": "pool", "throws": [3520]}`,
+    `{"reach": "pool", "throws": [-1]}`,
+    `{"reach": "pool", "throws": [0]}`,
+    `{"reach": "pool", "wish": "moon", "throws": [1790]}`,
+    `{"reach": "pool", "wish": "in_neck", "throws": [1790]}`,
+    "\{\"reach\": \"pool\", \"throws\": [{List.filled(21, "1790").join(", ")}]}",
   )
-
-  tab = open_game()
-  throw(tab, 30, 22)
-  saved = Diary { stretch: :bend, wish: :front_door, throws: [cell_at(20, 22)] }
-  store_season(tab, json.encode(saved), is_heard: false)
-  tab.click(button)
-  expect is_asking(tab) and not tab.has_text(css("dialog"), "rope")
-  tab.click("Give it up")
-  expect text_of(tab, ".stretches [aria-pressed=true] strong, .wishes [aria-pressed=true]")
-    == chosen
-  expect text_of(tab, "#left") == "20 mudballs left"
+  store_season(open_game(), saved)
+  Sitting { tab: open_game(), season: Season(:pool) }.expect_shown()
 }
 
-test "a throw that was aimed at the old picture costs nothing, even if the new one is there first" {
+test "a saved throw that's refused when it's played again is dropped, and the rest are kept" {
   set_time_limit(2m)
   tab = open_game()
-  tab.set_frame_rate(20)
-  aim(tab, 30, 22)
-  save_unheard(tab, "17: 15")
-  match each("key", "held press", "click that brings the window forward") {
-    "key" => tab.press_in(css("#surface"), "enter")
-    "held press" => {
-      tab.pointer_down()
-      return_to(tab)
-      wait(1s)
-      tab.pointer_up()
-    }
-    else => {
-      return_to(tab)
-      expect becomes_true(300ms, () => tab.count(css("#surface.ready")) == 1)
-      throw(tab, 30, 22)
-    }
-  }
-
-  wait(1s)
-  expect text_of(tab, "#day, #left") == "Day 2 | 19 mudballs left"
-  throw(tab, 30, 22)
-  expect text_of(tab, "#left") == "18 mudballs left"
+  save_unheard(tab, "17: 15 0 18")
+  tab.reload()
+  expect_morning(tab, "Day 3 | 18 mudballs left | 18 of 240 sq ft")
 }
 
-test "a page that couldn't save drops neither its own throws nor another page's" {
-  set_time_limit(5m)
-  tab = open_game()
-  tab.set_storage_full(true)
-  throw_each(tab, "17: 15 18")
-  tab.set_storage_full(false)
-  play_in_another_tab("30: 22")
-  saved = stored_season(tab)
-  return_to(tab)
-  throw_each(tab, "17: 21")
-  expect_morning(tab, day_4)
-  expect saved is not none and stored_season(tab) == saved
+test "the game goes on when the browser has no room to save it" {
+  var sitting = Sitting { tab: open_game(), season: Season(:pool) }
+  sitting.tab.set_storage_full(true)
+  for column in [20, 30] {
+    sitting.lob(column, 22)
+    wait(4s)
+    sitting.expect_shown()
+  }
 }
 
 test "a reload loses the throws that couldn't be saved, and no others" {
@@ -172,23 +155,6 @@ test "a reload loses the throws that couldn't be saved, and no others" {
   expect_morning(tab, day_4)
   tab.reload()
   expect_morning(tab, "Day 3 | 18 mudballs left | 18 of 240 sq ft")
-}
-
-test "a saved throw that's refused when it's played again is dropped, and the rest are kept" {
-  set_time_limit(2m)
-  tab = open_game()
-  save_unheard(tab, "17: 15 0 18")
-  tab.reload()
-  expect_morning(tab, "Day 3 | 18 mudballs left | 18 of 240 sq ft")
-}
-
-// Players' browsers hold this text, so it's spelled out here and not built from the code's names.
-test "a season is saved under the key and in the words that it always has been" {
-  tab = open_game()
-  tab.click(css("#bend"))
-  tab.click("The Front Door")
-  throw_each(tab, "20: 22")
-  expect stored_season(tab) == `{"reach":"bend","wish":"front_door","throws":[1780]}`
 }
 
 test "a page saves its whole season once there's room, or after the saved one is lost" {
@@ -206,79 +172,4 @@ test "a page saves its whole season once there's room, or after the saved one is
   throw_each(tab, "17: 21")
   tab.reload()
   expect_morning(tab, day_4)
-}
-
-// A page, and the season that was kept when the player last used it.
-data Visit { tab: BrowserTab, seen: Diary = Diary {} }
-
-// The page has to ask if there's a throw to lose, and the player may say either.
-fn answer(tab: BrowserTab, edit kept: Diary, fresh: Diary, edit rng: random.Rng) {
-  expect is_asking(tab) == not kept.throws.is_empty()
-  is_sure = not is_asking(tab) or rng.below(3) == 0
-  if is_asking(tab) {
-    tab.click(if is_sure { "Give it up" } else { "Keep playing" })
-  }
-
-  if is_sure { kept = fresh }
-}
-
-// Does one thing that the page offers, and changes `kept` as if the browser had no other page.
-fn Visit.act(self, edit kept: Diary, edit rng: random.Rng) {
-  match rng.below(8) {
-    0 => @tab.reload()
-    1 => {
-      stretch = Stretch.all[rng.below(3)]
-      @tab.click(css("#{stretch.name}"))
-      if stretch != kept.stretch { answer(@tab, edit kept, Diary { stretch }, edit rng) }
-    }
-    2 if not @seen.throws.is_empty() => {
-      @tab.click("Start over")
-      answer(@tab, edit kept, Diary { stretch: kept.stretch, wish: kept.wish }, edit rng)
-    }
-    3 | 4 => {
-      wish = Wish.all.filter(wish => wish.stretch == @seen.stretch)[rng.below(2)]
-      @tab.click(wish.title)
-      fresh = Diary { stretch: wish.stretch, wish }
-      if wish.stretch == kept.stretch {
-        kept = Diary { ..fresh, throws: kept.throws }
-      } else {
-        answer(@tab, edit kept, fresh, edit rng)
-      }
-    }
-    else => {
-      // This is water on every stretch, and outside every rope.
-      column = 16 + rng.below(18)
-      wait(1s)
-      expect becomes_true(5s, () => @tab.count(css("#surface.ready")) == 1)
-      throw(@tab, column, 22)
-      if @seen == kept {
-        kept = Diary { ..kept, throws: kept.throws + [cell_at(column, 22)] }
-      }
-    }
-  }
-}
-
-test "whatever is done in whichever page, they play one season, and lose no throw unasked" {
-  set_time_limit(10m)
-  var rng = random.new(each(0..3)), kept = Diary {}
-  var visits = List.filled_by(2, _ => Visit { tab: open_game() })
-  for visit in visits { visit.tab.click("Fast-forward") }
-  for _ in 0..16 {
-    edit visit = visits[rng.below(2)]
-
-    // Otherwise it's a window that has been in sight all along.
-    if rng.below(3) == 0 {
-      return_to(visit.tab)
-      visit.seen = kept
-    }
-
-    visit.act(edit kept, edit rng)
-    visit.seen = kept
-    tab = visit.tab
-    saved = stored_season(tab) else json.encode(Diary {})
-    expect json.decode<Diary>(saved) == kept and not is_asking(tab)
-    expect text_of(tab, "#left") == "{20 - kept.throws.size} mudballs left"
-    expect chosen_stretch(tab) == kept.stretch.title
-    expect chosen_wish(tab) == (kept.wish?.title else "Free play")
-  }
 }

@@ -117,3 +117,33 @@ pub fn resume(tab: BrowserTab, wish: Wish, plan: Str, days: Int = 20) {
   tab.reload()
   wait_until_back(tab)
 }
+
+// Waits for the season to be brought back, and leaves a second for the player to see it.
+pub fn expect_morning(tab: BrowserTab, calendar: Str) {
+  wait_until_back(tab)
+  wait(1s)
+  expect calendar_of(tab) == calendar
+}
+
+pub fn save_unheard(tab: BrowserTab, plan: Str) {
+  store_season(tab, json.encode(Diary { throws: throws_of(plan) }), is_heard: false)
+}
+
+// The calendar after the first three throws that grant The Long Tail, and after the first seven.
+pub const day_4 = "Day 4 | 17 mudballs left | 29 of 240 sq ft"
+pub const day_8 = "Day 8 | 13 mudballs left | 99 of 240 sq ft"
+
+pub fn expect_verdict(tab: BrowserTab, headline: Str, area: Int) {
+  expect becomes_true(5s, () => tab.count(css("#verdict")) == 1)
+  expect text_of(tab, "#verdict h2") == headline and text_of(tab, "#area strong") == "{area}"
+}
+
+pub fn marked(tab: BrowserTab) -> Text { text_of(tab, ".wishes button:has([aria-label=Granted])") }
+
+pub fn tab_to_the_creek(tab: BrowserTab) {
+  for _ in 0..10 {
+    if not tab.is_focused(css("#surface")) { tab.press("tab") }
+  }
+
+  expect tab.is_focused(css("#surface"))
+}

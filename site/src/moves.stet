@@ -22,7 +22,7 @@ pub type Move =
 pub fn make(move: Move) {
   other_pages.take_up()
   match move {
-    :throw(target, pressed_at) => throw(target, pressed_at)
+    :throw(target, pressed_at) => throw_at(target, pressed_at)
     :choose_wish(wish) => choose_wish(wish)
     :choose_stretch(stretch) => choose_stretch(stretch)
     :start_over => ask_to_start(game.season.creek.stretch, game.season.wish)
@@ -30,7 +30,7 @@ pub fn make(move: Move) {
   }
 }
 
-fn throw(target: Cell, pressed_at: F64) {
+fn throw_at(target: Cell, pressed_at: F64) {
   if half_second.was_aimed_at_old_season(pressed_at) { return }
   if game.launch(target) {
     save()

@@ -1,7 +1,7 @@
 import test_tabs { BrowserTab, becomes_true, css, wait }
 import ../helpers {
-  calendar_of, choose, chosen_wish, has_stake, is_asking, open_game, resume, store_season, text_of,
-  throw, throw_each,
+  calendar_of, choose, chosen_wish, expect_verdict, has_stake, is_asking, marked, open_game, resume,
+  text_of, throw, throw_each,
 }
 import ../rules/plans { door_silted_up, granting, stern_one_grain_under, tail_cut_off }
 
@@ -115,8 +115,6 @@ test "only a wish that's chosen in the morning is explained, and only until the 
   expect not is_explaining(tab) and text_of(tab, "#day") == "Day 3"
 }
 
-fn marked(tab: BrowserTab) -> Text { text_of(tab, ".wishes button:has([aria-label=Granted])") }
-
 test "only a granted wish is marked, and the mark outlasts a later failure and a reload" {
   set_time_limit(5m)
   tab = open_game()
@@ -140,23 +138,6 @@ test "two tabs that each grant a wish keep both marks" {
   resume(first, :long_tail, granting(:long_tail))
   resume(second, :stem_to_stern, granting(:stem_to_stern))
   for tab in [first, second] { expect marked(tab) == "The Long Tail | Stem to Stern" }
-}
-
-test "a flood that ends in a page that has fallen behind marks nothing" {
-  set_time_limit(5m)
-  tab = open_game()
-  resume(tab, :long_tail, granting(:long_tail), days: 19)
-  throw_each(tab, "56: 25")
-  store_season(tab, `{"reach": "bend"}`)
-  expect_verdict(tab, "The wish is granted!", 472)
-  expect marked(tab) == "" and text_of(tab, "#pool small") == "Wide and gentle"
-  tab.click("Pause")
-  expect calendar_of(tab) == "Day 1 | 20 mudballs left | 0 of 280 sq ft"
-}
-
-fn expect_verdict(tab: BrowserTab, headline: Str, area: Int) {
-  expect becomes_true(5s, () => tab.count(css("#verdict")) == 1)
-  expect text_of(tab, "#verdict h2") == headline and text_of(tab, "#area strong") == "{area}"
 }
 
 test "free play carries on as a wish, which is granted, marked and played again" {
@@ -239,17 +220,4 @@ test "after the verdict, a wish starts a new season, and the old one doesn't ear
   expect chosen_wish(tab) == "The Long Tail" and marked(tab) == ""
   expect calendar_of(tab) == "Day 1 | 20 mudballs left | 0 of 240 sq ft"
   expect text_of(tab, "#pool small") == "Best: 472 sq ft"
-}
-
-test "another stretch still asks first, and keeping on leaves the season as it was" {
-  tab = open_game()
-  choose(tab, "Stem to Stern")
-  throw_each(tab, "30: 22")
-  tab.hover(css("#bend"))
-  before = tab.screen()
-  tab.click(css("#bend"))
-  expect is_asking(tab) and not tab.has_text(css("dialog"), "rope")
-  tab.click("Keep playing")
-  expect chosen_wish(tab) == "Stem to Stern" and text_of(tab, "#left") == "19 mudballs left"
-  expect tab.screen() == before
 }
