@@ -1,5 +1,5 @@
 import test_tabs { becomes_true, css }
-import ./helpers { open_game, text_of, throw_each }
+import ./helpers { choose, open_game, text_of, throw, throw_each }
 import ./rules/grid { cell_at }
 import ./rules/plans { door_silted_up, granting, play_day, played }
 
@@ -86,4 +86,16 @@ test "the muskrat warns of the flood, and the last stretch leads on to no other"
   expect becomes_true(5s, () => tab.count(css("#verdict")) == 1)
   expect text_of(tab, "#verdict h2, #area") == "The muskrat has a home! | 335 of 300 sq ft"
   expect text_of(tab, ".verdict button") == "Play again"
+}
+
+test "the muskrat gives the rope's rule as it's kept: it's the throw that may not be inside"
+    with test_tabs {
+  tab = open_game()
+  choose(tab, "The Long Tail")
+  expect tab.has_text(css("#advice"), "No mudball may be thrown inside the rope")
+  expect not tab.has_text(css("#advice"), "may land")
+  throw(tab, 61, 17)
+  expect text_of(tab, "#left") == "20 mudballs left"
+  throw(tab, 60, 17)
+  expect text_of(tab, "#left") == "19 mudballs left"
 }

@@ -1,10 +1,15 @@
 import test_tabs { BrowserTab, becomes_true, css, wait }
-import ./helpers { choose, open_game, paint_at, text_of, throw_each }
+import ./helpers {
+  calendar_of, choose, expect_verdict, has_stake, marked, open_game, paint_at, resume, text_of,
+  throw_each,
+}
 import ./rules/grid { cell_at }
-import ./rules/plans { in_pairs, one_heap, played }
+import ./rules/plans { granting, in_pairs, one_heap, played }
 import ./rules/season { Snapshot }
 
-test "the flood is followed by a time-lapse, which can be paused and wound" with test_tabs {
+with test_tabs
+
+test "the flood is followed by a time-lapse, which can be paused and wound" {
   set_time_limit(5m)
   tab = open_game()
   throw_each(tab, one_heap)
@@ -48,7 +53,7 @@ fn expect_picture_of(tab: BrowserTab, snapshot: Snapshot) {
   }
 }
 
-test "a second season's time-lapse is its own, and plays each frame in order" with test_tabs {
+test "a second season's time-lapse is its own, and plays each frame in order" {
   set_time_limit(10m)
   snapshots = played(:pool, in_pairs).snapshots
   var days: List<Text> = ["The start"]
@@ -79,5 +84,27 @@ test "a second season's time-lapse is its own, and plays each frame in order" wi
     tab.type("Time-lapse", "{frame}")
     wait(500ms)
     expect_picture_of(tab, snapshots[frame])
+  }
+}
+
+test "a wish that's taken on the last morning is the only one that's judged, or in the time-lapse" {
+  set_time_limit(10m)
+  tab = open_game()
+  resume(tab, :stem_to_stern, granting(:long_tail), days: 19)
+  expect calendar_of(tab) == "Day 20 | 1 mudball left | 475 of 240 sq ft"
+  expect text_of(tab, "#standing li")
+    == "Upstream stake: 25 grains under water | Downstream stake: 4 grains under water"
+  wait(250ms)
+  expect has_stake(tab, 8, 23) and has_stake(tab, 68, 19)
+  choose(tab, "The Long Tail")
+  expect text_of(tab, "#standing li") == "Stake: on the island"
+
+  throw_each(tab, "56: 25")
+  expect_verdict(tab, "The wish is granted!", 472)
+  expect marked(tab) == "The Long Tail"
+  for frame in 0..=98 {
+    tab.type("Time-lapse", "{frame}")
+    wait(250ms)
+    expect has_stake(tab, 66, 17) and not has_stake(tab, 8, 23) and not has_stake(tab, 68, 19)
   }
 }

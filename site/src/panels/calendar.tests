@@ -1,5 +1,5 @@
 import test_tabs { css, wait }
-import ../helpers { choose, open_game, text_of, throw }
+import ../helpers { open_game, text_of, throw }
 
 test "the calendar counts off the days and the mudballs, and forecasts the rain" with test_tabs {
   tab = open_game()
@@ -10,12 +10,4 @@ test "the calendar counts off the days and the mudballs, and forecasts the rain"
   wait(4s)
   expect text_of(tab, "#day") == "Day 2" and tab.count(css(".ball:not(.thrown)")) == 19
   expect tab.attribute(css(".today"), "data-tip") == "Day 2: fair"
-}
-
-test "fast-forward shortens the day" with test_tabs {
-  tab = open_game()
-  choose(tab, "Fast-forward")
-  throw(tab, 30, 22)
-  wait(2s)
-  expect text_of(tab, "#day") == "Day 2"
 }

@@ -101,7 +101,6 @@ test "a cloud of silt keeps pace with steady water, and no grain gains two colum
   }
 }
 
-// README.md asks the owner whether this should stay.
 test "in one tick, silt strays one row toward the far bank, and several toward the near one" {
   var creek = flume()
   creek.silt.wash_in(cell_at(0, 22), 100_000)
