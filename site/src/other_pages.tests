@@ -4,9 +4,9 @@ import random
 import test_tabs { BrowserTab, becomes_true, css, wait }
 import ./diary { Diary }
 import ./helpers {
-  calendar_of, chosen_stretch, chosen_wish, day_4, day_8, expect_morning, expect_verdict, is_asking,
-  marked, open_game, resume, return_to, save_unheard, store_season, stored_season, text_of, throw,
-  throw_each,
+  calendar_of, catching_up, chosen_stretch, chosen_wish, day_4, day_8, expect_morning,
+  expect_verdict, is_asking, marked, open_game, resume, return_to, save_unheard, store_season,
+  stored_season, text_of, throw, throw_each, wait_until_back,
 }
 import ./rules/grid { cell_at }
 import ./rules/plans { granting }
@@ -129,6 +129,19 @@ test "a flood that ends in a page that has fallen behind marks nothing" {
   expect marked(tab) == "" and text_of(tab, "#pool small") == "Wide and gentle"
   tab.click("Pause")
   expect calendar_of(tab) == "Day 1 | 20 mudballs left | 0 of 280 sq ft"
+}
+
+test "a page with the same throws and wish isn't behind, though another has judged its season" {
+  set_time_limit(5m)
+  tab = open_game()
+  resume(tab, :long_tail, granting(:long_tail), days: 19)
+  throw_each(tab, "56: 25")
+  tab.hide()
+  other = open_game()
+  wait_until_back(other)
+  expect_verdict(other, "The wish is granted!", 472)
+  tab.show()
+  expect text_of(tab, "#day") == "The flood" and not tab.is_visible(catching_up)
 }
 
 test "a page that can't save keeps its own season when the player returns to it" {
