@@ -1,6 +1,6 @@
 import random
-import test_tabs { css }
-import ./helpers { open_game, text_of, throw }
+import test_tabs { css, wait }
+import ./helpers { expect_verdict, open_game, tab_to_the_creek, text_of, throw }
 
 with test_tabs
 
@@ -10,6 +10,23 @@ test "the first screen says what to do, until it has been done" {
   expect text_of(tab, "#advice").starts_with("Start far from both banks")
   throw(tab, 20, 22)
   expect tab.count(css(".invitation")) == 0
+}
+
+test "README.md's season by keys ends as it says" {
+  set_time_limit(5m)
+  tab = open_game()
+  tab.click("Fast-forward")
+  tab_to_the_creek(tab)
+  tab.press("enter")
+  for _ in 0..5 {
+    for arrow in ["shift+down", "shift+right", "shift+up", "shift+right"] {
+      tab.press("enter")
+      wait(2s)
+      tab.press(arrow)
+    }
+  }
+
+  expect_verdict(tab, "The muskrat has a home!", 419)
 }
 
 test "until the first throw, an arrow on the creek points downstream, clear of the other words" {
